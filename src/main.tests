@@ -1,0 +1,56 @@
+// These tests run the real server on a simulated network, disk and clock.
+import server/scenarios { TestClient, anonymous, as_user, day, kill, start, wait }
+
+fn with_server(scene: fn()) {
+  scenarios.run(main, settings: ["HEAD_TUTOR=head", "HEAD_TUTOR_PASSWORD=head password"], scene)
+}
+
+fn sign_up(name: Str) -> TestClient {
+  as_user(name).with_login(anonymous().post("/join", "name={name}&password={name}+password", :form))
+}
+
+fn log_in(name: Str) -> TestClient {
+  as_user(name)
+    .with_login(anonymous().post("/login", "name={name}&password={name}+password", :form))
+}
+
+const ship = `{"words":[{"spelling":"Ship","sounds":["SH IH P"]}]}`
+
+test "a tutor's words survive a crash, and a student can't add any" with scenarios {
+  with_server(() => {
+    tutor = log_in("head")
+    expect sign_up("ann").post("/words", ship).status() == 403
+    expect tutor.post("/words", ship).int_at("words_on_list") == 1
+
+    kill()
+    start([])
+    expect tutor.post("/words", `{"words":[]}`).int_at("words_on_list") == 1
+  })
+}
+
+test "a batch with one bad word saves nothing" with scenarios {
+  with_server(() => {
+    tutor = log_in("head")
+    for (bad, field) in [
+      (`{"spelling":"ice cream","sounds":["AY S"]}`, "words[1].spelling"),
+      (`{"spelling":"AT","sounds":["AE T"]}`, "words[1].spelling"),
+      (`{"spelling":"it","sounds":[]}`, "words[1].sounds"),
+      (`{"spelling":"it","sounds":[""]}`, "words[1].sounds[0]"),
+      (`{"spelling":"it","sounds":["IH  T"]}`, "words[1].sounds[0]"),
+    ] {
+      reply = tutor.post("/words", `{"words":[{"spelling":"at","sounds":["AE T"]},` + bad + "]}")
+      expect reply.status() == 400 and reply.text_at("field") == field
+    }
+
+    expect tutor.post("/words", `{"words":[]}`).int_at("words_on_list") == 0
+  })
+}
+
+test "an old session needs the password to delete the account" with scenarios {
+  with_server(() => {
+    ann = sign_up("ann")
+    wait(day)
+    expect ann.delete("/me").status() == 403
+    expect ann.call("DELETE", "/me", `{"password":"ann password"}`).status() == 204
+  })
+}

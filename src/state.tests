@@ -1,0 +1,16 @@
+// These tests break the rules in `State.rules` on purpose, which the routes never do.
+import ./course { Word }
+
+// Returns whether the rules let Ann make this edit, if she has this role.
+fn is_allowed(role: Int, before: State = State {}, make_edit: fn(edit State)) -> Bool {
+  var after = copy before, tx = saved_state.fake_tx("ann", Moment.epoch(), role)
+  make_edit(edit after)
+  saved_state.run_rules(before, after, edit tx)
+  tx.broken_rule is none
+}
+
+test "only a tutor changes the word list" {
+  role = each(0, tutor_role)
+  word = Word { pronunciations: ["AE T"] }
+  expect is_allowed(role, state => state.course.words.put("at", word)) == (role == tutor_role)
+}

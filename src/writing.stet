@@ -1,0 +1,76 @@
+// How written text is read: what a letter is, what a word is, and how a word is spelled on the
+// word list.
+import unicode
+
+// A word as the word list has it, in lower case and with straight apostrophes.
+pub type Spelling = Text
+
+pub const max_letters = 48
+
+fn is_letter_or_digit(c: Char) -> Bool { unicode.is_letter(c) or unicode.is_digit(c) }
+
+fn is_apostrophe(c: Char) -> Bool { c is '\'' | '’' | 'ʼ' }
+
+// Accents, and invisible characters such as a soft hyphen, belong to the letter before them. If
+// they ended the word, half of a hard word could pass for an easy one.
+fn joins_letter(c: Char) -> Bool {
+  if c == '\u{200B}' { return false }  // A zero-width space does part two words.
+  unicode.category(c) is :nonspacing_mark | :spacing_mark | :enclosing_mark | :format
+}
+
+// Returns the size in bytes of the first character and whatever joins it.
+fn letter_size(text: Str) -> Size {
+  var size = 0
+  for c in text.chars {
+    if size > 0 and not joins_letter(c) { break }
+    size += c.utf8_size()
+  }
+
+  size
+}
+
+fn starts_word(text: Str) -> Bool {
+  text.bytes.decode_char(0) is some((c, _)) and is_letter_or_digit(c) and not is_apostrophe(c)
+}
+
+// Returns the size in bytes of the word that the text begins with, or 0 if there's none. An
+// apostrophe is part of a word only between two letters, since elsewhere it may be a quotation
+// mark.
+fn word_size(text: Str) -> Size {
+  var size = 0
+  while text.bytes.decode_char(size) is some((c, _)) {
+    end = size + letter_size(text[size..])
+    is_inside = if is_apostrophe(c) {
+      size > 0 and starts_word(text[end..])
+    } else {
+      is_letter_or_digit(c)
+    }
+
+    if not is_inside { break }
+    size = end
+  }
+
+  size
+}
+
+// Returns the word list's form of one written letter, or none if that isn't a single character.
+fn plain_letter(written: Str) -> Char? {
+  visible = written.char_list().filter(c => not unicode.is_default_ignorable(c))
+  [c] = unicode.nfc(visible.map(it => "{it}").join("")).char_list() else return none
+  if is_apostrophe(c) { '\'' } else { unicode.lower_char(c) }
+}
+
+// Returns the spelling, which has one character for each written letter. Returns none unless the
+// text is one word that the list could hold.
+pub fn spelling_of(written: Str) -> Spelling? {
+  if written.is_empty() or word_size(written) != written.size { return none }
+  var spelling = "", rest = written
+  for _ in 0..max_letters {
+    size = letter_size(rest)
+    spelling.push_char(try plain_letter(rest[..size]))
+    rest = rest[size..]
+    if rest.is_empty() { return spelling }
+  }
+
+  none
+}

@@ -1,0 +1,22 @@
+test spelling_of {
+  "Ship"                => "ship"
+  "can’t"               => "can't"
+  "3rd"                 => "3rd"
+  "CAFE\u{301}"         => "café"
+  "cat\u{AD}a\u{AD}log" => "catalog"
+  ""                    => none
+  "ice cream"           => none
+  "well-fed"            => none
+  "'tis"                => none
+  "dogs'"               => none
+  "x\u{301}"            => none
+}
+
+test "a spelling has at most 48 letters" {
+  expect spelling_of("é".repeat(48)) == "é".repeat(48)
+  expect spelling_of("a".repeat(49)) is none
+}
+
+test "a spelling is its own spelling" (written: Text) {
+  if spelling_of("a{written}") is some(spelling) { expect spelling_of(spelling) == spelling }
+}
