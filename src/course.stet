@@ -1,6 +1,6 @@
 // The course that the tutors maintain.
 import server/store
-import ./sounds { Pronunciation }
+import ./sounds { Pronunciation, Sounds }
 import ./writing { Spelling }
 
 // "read" and "wind" each have two.
@@ -8,5 +8,14 @@ pub type Pronunciations = List<Pronunciation> where 1 <= it.size <= 4, "must hav
 
 pub data Word { pronunciations: Pronunciations }
 
-pub data Course { words: store.Table<Spelling, Word> = store.Table() }
+pub type SoundChoices = List<Sounds> where 1 <= it.size <= 16, "must have 1 to 16 items"
+
+// What a group of letters can say. Each choice makes one pattern.
+pub data Letters { sounds: SoundChoices }
+
+pub data Course {
+  words: store.Table<Spelling, Word> = store.Table(),
+  patterns: store.Table<Text, Letters> = store.Table(),  // by their letters
+}
+
 pub Course is store.Tables

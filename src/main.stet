@@ -10,12 +10,14 @@ import server/http
 import server/members
 import server/saved_state
 import ./routes/accounts
+import ./routes/patterns
 import ./routes/words
 import ./state { database, head_tutor_role, tutor_role }
 
 fn add_routes(edit router: http.Router<Text>) {
   accounts.add_routes(edit router)
   words.add_routes(edit router)
+  patterns.add_routes(edit router)
   router.health("/healthz", () => true)
 }
 

@@ -54,3 +54,36 @@ test "an old session needs the password to delete the account" with scenarios {
     expect ann.call("DELETE", "/me", `{"password":"ann password"}`).status() == 204
   })
 }
+
+test "words are listed in pages, replaced and deleted" with scenarios {
+  with_server(() => {
+    tutor = log_in("head")
+    _ = tutor.post("/words", ship)
+    _ = tutor.post("/words", `{"words":[{"spelling":"read","sounds":["R IY D"]}]}`)
+    _ = tutor.post("/words", `{"words":[{"spelling":"read","sounds":["R IY D","R EH D"]}]}`)
+
+    first = tutor.get("/words?limit=1")
+    expect first.json_at("items.0.sounds") == `["R IY D","R EH D"]`
+    second = tutor.get("/words?limit=1&from={first.text_at("next")}")
+    expect second.text_at("items.0.spelling") == "ship" and second.json_at("next") == "null"
+
+    expect tutor.delete("/words/SHIP").status() == 204
+    expect tutor.delete("/words/ship").status() == 404
+    expect tutor.get("/words").int_at("items.size") == 1
+  })
+}
+
+test "patterns are saved, listed and deleted" with scenarios {
+  with_server(() => {
+    tutor = log_in("head")
+    batch = `{"patterns":[{"letters":"C","sounds":["K","S"]},{"letters":"-ed","sounds":["T"]}]}`
+    expect tutor.post("/patterns", batch).int_at("saved") == 2
+    for bad in [`{"letters":"a_o","sounds":["EY"]}`, `{"letters":"-e","sounds":[""]}`] {
+      expect tutor.post("/patterns", `{"patterns":[` + bad + "]}").status() == 400
+    }
+
+    expect tutor.delete("/patterns/-ed").status() == 204
+    expect tutor.delete("/patterns/-ed").status() == 404
+    expect tutor.get("/patterns").json_at("items") == `[{"letters":"c","sounds":["K","S"]}]`
+  })
+}

@@ -17,16 +17,23 @@ pub State is saved_state.Stored {
 
   fn rules(before: State, after: State, edit tx: Tx) {
     // A new table won't compile until it's listed here.
-    State { course: Course { words } } = after
+    State { course: Course { words, patterns } } = after
 
     is_tutor = tx.role >= tutor_role
     by_tutor = words.all_changes(before.course.words, (_, _, _) => is_tutor)
+      and patterns.all_changes(before.course.patterns, (_, _, _) => is_tutor)
     tx.guard_rule("only a tutor changes the course", by_tutor)
 
     tx.guard_rule(
       "the word list has a limit",
       words.size() <= 250_000,
       message: "The word list is full.",
+    )
+
+    tx.guard_rule(
+      "the patterns have a limit",
+      patterns.size() <= 5_000,
+      message: "There are too many patterns.",
     )
   }
 }

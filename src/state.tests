@@ -1,5 +1,5 @@
 // These tests break the rules in `State.rules` on purpose, which the routes never do.
-import ./course { Word }
+import ./course { Letters, Word }
 
 // Returns whether the rules let Ann make this edit, if she has this role.
 fn is_allowed(role: Int, before: State = State {}, make_edit: fn(edit State)) -> Bool {
@@ -9,8 +9,10 @@ fn is_allowed(role: Int, before: State = State {}, make_edit: fn(edit State)) ->
   tx.broken_rule is none
 }
 
-test "only a tutor changes the word list" {
+test "only a tutor changes the course" {
   role = each(0, tutor_role)
   word = Word { pronunciations: ["AE T"] }
   expect is_allowed(role, state => state.course.words.put("at", word)) == (role == tutor_role)
+  letters = Letters { sounds: ["T"] }
+  expect is_allowed(role, state => state.course.patterns.put("t", letters)) == (role == tutor_role)
 }

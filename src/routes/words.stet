@@ -6,16 +6,30 @@ import server/verbs { Verbs }
 import /src/course { Pronunciations, Word }
 import /src/state { database }
 import /src/writing { Spelling }
+import ./paging { Listed, Wanted }
 
 pub fn add_routes(edit router: http.Router<Text>) {
+  router.read("GET /words", list)
+  router.write("DELETE /words/:word", delete)
   router.with(
     http.Options { max_body: 1_000_000, cpu: 2s },
     group => group.write("POST /words", save),
   )
 }
 
-data NewWord is Json { spelling: Text, sounds: Pronunciations }
-type NewWords = List<NewWord> where it.size <= 5_000, "must have at most 5,000 items"
+data Entry is Json { spelling: Text, sounds: Pronunciations }
+
+fn list(_: Staff<Text>, request: Request, wanted: Wanted) -> Listed<Entry> {
+  database.read(request, state => {
+    rows = state.course.words.all()
+    paging.listed(rows.page(wanted.from, wanted.limit, (spelling, word) => Entry {
+      spelling,
+      sounds: word.pronunciations,
+    }))
+  })
+}
+
+type NewWords = List<Entry> where it.size <= 5_000, "must have at most 5,000 items"
 data Batch is Json { words: NewWords }
 data Saved is Json { words_on_list: Int }
 
@@ -39,5 +53,14 @@ fn save(tutor: Staff<Text>, request: Request, batch: Batch) -> Response {
   database.write(request, tutor, (state, _) => {
     for spelling, word in words { state.course.words.put(spelling, word) }
     http.json_of(200, Saved { words_on_list: state.course.words.size() })
+  })
+}
+
+fn delete(tutor: Staff<Text>, request: Request, word: Str) -> Response {
+  spelling = error.found(writing.spelling_of(word))
+  database.write(request, tutor, (state, _) => {
+    if not state.course.words.has(spelling) { fail error.not_found() }
+    state.course.words.remove(spelling)
+    http.empty(204)
   })
 }
