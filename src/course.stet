@@ -1,5 +1,6 @@
 // The course that the tutors maintain.
 import server/store
+import ./patterns { Pattern }
 import ./sounds { Pronunciation, Sounds }
 import ./writing { Spelling }
 
@@ -19,3 +20,12 @@ pub data Course {
 }
 
 pub Course is store.Tables
+
+pub fn Course.patterns_for(self, letters: Str) -> List<Pattern> {
+  row = @patterns.get(letters) else return []
+  row.sounds.map(sounds => Pattern { letters, sounds })
+}
+
+pub fn Course.has_pattern(self, pattern: Pattern) -> Bool {
+  @patterns_for(pattern.letters).has(pattern)
+}

@@ -87,3 +87,21 @@ test "patterns are saved, listed and deleted" with scenarios {
     expect tutor.get("/patterns").json_at("items") == `[{"letters":"c","sounds":["K","S"]}]`
   })
 }
+
+test "a tutor sees how a word is split, and which pattern is missing" with scenarios {
+  with_server(() => {
+    tutor = log_in("head")
+    _ = tutor.post("/words", ship)
+    _ = tutor.post(
+      "/patterns",
+      `{"patterns":[{"letters":"i","sounds":["IH"]},{"letters":"p","sounds":["P"]}]}`,
+    )
+
+    shown = tutor.get("/words/ship")
+    expect shown.int_at("splits.0.size") == 3
+    expect shown.json_at("splits.0.0.pattern") == `{"letters":"sh","sounds":"SH"}`
+    expect shown.json_at("splits.0.0.is_in_course") == "false"
+    expect shown.json_at("splits.0.1.is_in_course") == "true"
+    expect tutor.get("/words/shop").status() == 404
+  })
+}

@@ -11,10 +11,12 @@ pub type Sounds = Text
 // The sounds of a whole word, which can't be silent.
 pub type Pronunciation = Sounds where not it.is_empty(), "can't be empty"
 
+pub fn symbols(sounds: Str) -> List<Text> { sounds.words().map(symbol => copy symbol) }
+
 fn is_well_formed(text: Str) -> Bool {
   if text.is_empty() { return true }
-  symbols = text.split(' ').list()
-  symbols.size <= max_sounds and symbols.all(is_symbol)
+  items = text.split(' ').list()
+  items.size <= max_sounds and items.all(is_symbol)
 }
 
 fn is_symbol(text: Str) -> Bool {

@@ -7,6 +7,14 @@ pub type Spelling = Text
 
 pub const max_letters = 48
 
+pub fn is_consonant(c: Char) -> Bool { c is 'a'..='z' and c is not 'a' | 'e' | 'i' | 'o' | 'u' }
+
+pub fn text_of(letters: [Char]) -> Text {
+  var text = ""
+  for c in letters { text.push_char(c) }
+  text
+}
+
 fn is_letter_or_digit(c: Char) -> Bool { unicode.is_letter(c) or unicode.is_digit(c) }
 
 fn is_apostrophe(c: Char) -> Bool { c is '\'' | '’' | 'ʼ' }
@@ -56,7 +64,7 @@ fn word_size(text: Str) -> Size {
 // Returns the word list's form of one written letter, or none if that isn't a single character.
 fn plain_letter(written: Str) -> Char? {
   visible = written.char_list().filter(c => not unicode.is_default_ignorable(c))
-  [c] = unicode.nfc(visible.map(it => "{it}").join("")).char_list() else return none
+  [c] = unicode.nfc(text_of(visible)).char_list() else return none
   if is_apostrophe(c) { '\'' } else { unicode.lower_char(c) }
 }
 

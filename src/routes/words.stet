@@ -3,13 +3,16 @@ import error
 import json { Json }
 import server/http { Request, Response, Staff }
 import server/verbs { Verbs }
-import /src/course { Pronunciations, Word }
+import /src/align { Part }
+import /src/course { Course, Pronunciations, Word }
+import /src/patterns { Pattern }
 import /src/state { database }
 import /src/writing { Spelling }
 import ./paging { Listed, Wanted }
 
 pub fn add_routes(edit router: http.Router<Text>) {
   router.read("GET /words", list)
+  router.read("GET /words/:word", show)
   router.write("DELETE /words/:word", delete)
   router.with(
     http.Options { max_body: 1_000_000, cpu: 2s },
@@ -27,6 +30,28 @@ fn list(_: Staff<Text>, request: Request, wanted: Wanted) -> Listed<Entry> {
       sounds: word.pronunciations,
     }))
   })
+}
+
+data PartView is Json { letters: Text, sounds: Text, pattern: Pattern, is_in_course: Bool }
+data WordView is Json { spelling: Text, sounds: Pronunciations, splits: List<List<PartView>> }
+
+// Shows how each of the word's pronunciations is split, so that a tutor can see what the course
+// lacks.
+fn show(_: Staff<Text>, request: Request, word: Str) -> WordView {
+  spelling = error.found(writing.spelling_of(word))
+  database.read(request, state => {
+    entry = error.found(state.course.words.get(spelling))
+    splits = entry.pronunciations.map(said => {
+      align.align(state.course, spelling, said).map(part => view(state.course, part))
+    })
+
+    WordView { spelling, sounds: entry.pronunciations, splits }
+  })
+}
+
+fn view(course: Course, part: Part) -> PartView {
+  Part { letters, sounds, pattern } = part
+  PartView { letters, sounds, pattern, is_in_course: course.has_pattern(pattern) }
 }
 
 type NewWords = List<Entry> where it.size <= 5_000, "must have at most 5,000 items"

@@ -1,0 +1,173 @@
+// Lines up a word's letters with its sounds.
+//
+// The split depends only on the course, and never on the student. If it could bend to fit what a
+// student knows, "back" might pass for b, a, c and a silent k before ck had been taught.
+import ./course { Course }
+import ./patterns { Pattern }
+import ./sounds { Sounds }
+import ./writing
+
+// Some of a word's letters, and the sounds that they make there. If none of the course's patterns
+// fits them, `pattern` is the one that the course lacks.
+pub data Part { letters: Text, sounds: Sounds, pattern: Pattern }
+
+// Returns the split that leaves the fewest letters and sounds unexplained. Of those, it's the one
+// with the fewest patterns, and then the one whose longer patterns come first.
+pub fn align(course: Course, spelling: Str, pronunciation: Str) -> List<Part> {
+  require not spelling.is_empty()
+
+  letters = spelling.char_list()
+  var search = Search.new(course, letters, pronunciation)
+  search.fill()
+  search.parts()
+}
+
+// A pattern whose letters are found at some place in the word. `size` leaves out a silent e.
+data Match { pattern: Pattern, size: Size, symbols: List<Text>, has_silent_e: Bool }
+
+// How many letters and sounds have been used, and whether a pattern like a_e is waiting for its e.
+data Place { letter: Size, sound: Size, awaits_e: Bool }
+
+type Move = use_match(Size) | silent_e | unexplained
+
+// The best way from a place to the end of the word, and where its first move leads.
+data Route { unexplained: Int, patterns: Int, move: Move, next: Place }
+
+type Search {
+  letters: List<Char>,
+  symbols: List<Text>,
+  matches: List<List<Match>>,  // for each letter, those that begin there
+  routes: List<Route?>,        // for each place, or none if the end can't be reached from it
+}
+
+fn Search.new(course: Course, letters: [Char], pronunciation: Str) -> Search {
+  symbols = sounds.symbols(pronunciation)
+  Search {
+    letters,
+    matches: List.filled_by(letters.size, at => matches_at(course, letters[at..])),
+    routes: List.filled((letters.size + 1) * (symbols.size + 1) * 2, none),
+    symbols,
+  }
+}
+
+// Returns the patterns that these letters begin with, longest first.
+fn matches_at(course: Course, letters: [Char]) -> List<Match> {
+  var found = List<Match>()
+  for size in reverse 1..min(letters.size, patterns.max_letters) + 1 {
+    start = writing.text_of(letters[..size])
+    for has_silent_e in [true, false] {
+      if has_silent_e and not is_consonants_then_e(letters[size..]) { continue }
+      key = if has_silent_e { patterns.with_silent_e(start) } else { copy start }
+      for pattern in course.patterns_for(key) {
+        found.push(Match { pattern, size, symbols: sounds.symbols(pattern.sounds), has_silent_e })
+      }
+    }
+  }
+
+  found
+}
+
+fn is_consonants_then_e(letters: [Char]) -> Bool {
+  letters.find_where(c => not writing.is_consonant(c)) is some(at) and at > 0 and letters[at] == 'e'
+}
+
+fn Search.index(self, place: Place) -> Int {
+  (place.letter * (@symbols.size + 1) + place.sound) * 2 + if place.awaits_e { 1 } else { 0 }
+}
+
+// Works back from the end of the word, since every move uses at least one letter.
+fn Search.fill(edit self) {
+  end = Place { letter: @letters.size, sound: @symbols.size, awaits_e: false }
+  @routes[@index(end)] = Route { unexplained: 0, patterns: 0, move: :unexplained, next: end }
+  for letter in reverse 0..@letters.size {
+    for sound in 0..=@symbols.size {
+      for awaits_e in [false, true] {
+        place = Place { letter, sound, awaits_e }
+        @routes[@index(place)] = @best_route(place)
+      }
+    }
+  }
+}
+
+fn Search.best_route(self, place: Place) -> Route? {
+  Place { letter, sound, awaits_e } = place
+  if awaits_e and not writing.is_consonant(@letters[letter]) {
+    return @route_by(:silent_e, Place { letter: letter + 1, sound, awaits_e: false }, 0, 0)
+  }
+
+  var best: Route? = none
+  for at, found in @matches[letter] {
+    if not @fits(found, place) { continue }
+    next = Place {
+      letter: letter + found.size,
+      sound: sound + found.symbols.size,
+      awaits_e: awaits_e or found.has_silent_e,
+    }
+
+    best = better(best, @route_by(:use_match(at), next, unexplained: 0, patterns: 1))
+  }
+
+  // A letter that no pattern explains may stand for any number of sounds.
+  for count in 0..=@symbols.size - sound {
+    next = Place { letter: letter + 1, sound: sound + count, awaits_e }
+    best = better(best, @route_by(:unexplained, next, unexplained: 1 + count, patterns: 0))
+  }
+
+  best
+}
+
+fn Search.fits(self, found: Match, place: Place) -> Bool {
+  if @symbols[place.sound..].first_items(found.symbols.size) != found.symbols { return false }
+  not place.awaits_e
+    or (not found.has_silent_e and @letters[place.letter..][..found.size].all(writing.is_consonant))
+}
+
+fn Search.route_by(self, move: Move, next: Place, unexplained: Int, patterns: Int) -> Route? {
+  rest = try @routes[@index(next)]
+  Route {
+    unexplained: unexplained + rest.unexplained,
+    patterns: patterns + rest.patterns,
+    move,
+    next,
+  }
+}
+
+// A tie goes to the first.
+fn better(first: Route?, second: Route?) -> Route? {
+  a = first else return second
+  b = second else return first
+  if (b.unexplained, b.patterns) < (a.unexplained, a.patterns) { b } else { a }
+}
+
+fn Search.route_from(self, place: Place) -> Route {
+  @routes[@index(place)] else panic("any word can be split, by leaving its letters unexplained")
+}
+
+// Follows the best route. Unexplained letters that are side by side make one part.
+fn Search.parts(self) -> List<Part> {
+  var parts = List<Part>(), place = Place { letter: 0, sound: 0, awaits_e: false }
+  var awaiting_e: Pattern? = none
+  while place.letter < @letters.size {
+    route = @route_from(place)
+    var next = route.next
+    while route.move is :unexplained
+        and next.letter < @letters.size
+        and @route_from(next).move is :unexplained {
+      next = @route_from(next).next
+    }
+
+    letters = writing.text_of(@letters[place.letter..next.letter])
+    said: Sounds = @symbols[place.sound..next.sound].join(" ")
+    pattern = match route.move {
+      :use_match(at) => copy @matches[place.letter][at].pattern
+      :silent_e => awaiting_e.take() else panic("a silent e ends a pattern")
+      :unexplained => Pattern { letters, sounds: said }
+    }
+
+    if next.awaits_e and not place.awaits_e { awaiting_e = pattern }
+    parts.push(Part { letters, sounds: said, pattern })
+    place = next
+  }
+
+  parts
+}
