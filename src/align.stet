@@ -3,13 +3,14 @@
 // The split depends only on the course, and never on the student. If it could bend to fit what a
 // student knows, "back" might pass for b, a, c and a silent k before ck had been taught.
 import ./course { Course }
-import ./patterns { Pattern }
+import ./patterns { Pattern, SuffixRule }
 import ./sounds { Sounds }
 import ./writing
 
 // Some of a word's letters, and the sounds that they make there. If none of the course's patterns
-// fits them, `pattern` is the one that the course lacks.
-pub data Part { letters: Text, sounds: Sounds, pattern: Pattern }
+// fits them, `pattern` is the one that the course lacks. `rules` are the suffix rules that a
+// reader needs here.
+pub data Part { letters: Text, sounds: Sounds, pattern: Pattern, rules: List<SuffixRule> = [] }
 
 // Returns the split that leaves the fewest letters and sounds unexplained. Of those, it's the one
 // with the fewest patterns, and then the one whose longer patterns come first.

@@ -1,22 +1,27 @@
 // The course that the tutors maintain.
 import server/store
-import ./patterns { Pattern }
+import ./patterns { Pattern, SuffixRule }
 import ./sounds { Pronunciation, Sounds }
 import ./writing { Spelling }
 
 // "read" and "wind" each have two.
 pub type Pronunciations = List<Pronunciation> where 1 <= it.size <= 4, "must have 1 to 4 items"
 
-pub data Word { pronunciations: Pronunciations }
+// A tutor turns off `may_have_suffix` for a word like "corner", which isn't built from "corn".
+pub data Word { pronunciations: Pronunciations, may_have_suffix: Bool = true }
 
 pub type SoundChoices = List<Sounds> where 1 <= it.size <= 16, "must have 1 to 16 items"
 
 // What a group of letters can say. Each choice makes one pattern.
 pub data Letters { sounds: SoundChoices }
 
+// The suffixes that a rule covers, each written like "-ing".
+pub data RuleUse { suffixes: List<Text> }
+
 pub data Course {
   words: store.Table<Spelling, Word> = store.Table(),
-  patterns: store.Table<Text, Letters> = store.Table(),  // by their letters
+  patterns: store.Table<Text, Letters> = store.Table(),      // by their letters
+  suffix_rules: store.Table<Text, RuleUse> = store.Table(),  // by the rule's name
 }
 
 pub Course is store.Tables
@@ -28,4 +33,9 @@ pub fn Course.patterns_for(self, letters: Str) -> List<Pattern> {
 
 pub fn Course.has_pattern(self, pattern: Pattern) -> Bool {
   @patterns_for(pattern.letters).has(pattern)
+}
+
+pub fn Course.suffixes_for(self, rule: SuffixRule) -> List<Text> {
+  row = @suffix_rules.get(rule.name) else return []
+  row.suffixes
 }

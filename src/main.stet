@@ -11,6 +11,7 @@ import server/members
 import server/saved_state
 import ./routes/accounts
 import ./routes/patterns
+import ./routes/suffix_rules
 import ./routes/words
 import ./state { database, head_tutor_role, tutor_role }
 
@@ -18,6 +19,7 @@ fn add_routes(edit router: http.Router<Text>) {
   accounts.add_routes(edit router)
   words.add_routes(edit router)
   patterns.add_routes(edit router)
+  suffix_rules.add_routes(edit router)
   router.health("/healthz", () => true)
 }
 

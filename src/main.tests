@@ -105,3 +105,25 @@ test "a tutor sees how a word is split, and which pattern is missing" with scena
     expect tutor.get("/words/shop").status() == 404
   })
 }
+
+test "a suffix rule is used for the suffixes that a tutor gives it" with scenarios {
+  with_server(() => {
+    tutor = log_in("head")
+    _ = tutor.post(
+      "/words",
+      `{"words":[{"spelling":"up","sounds":["AH P"]},{"spelling":"upped","sounds":["AH P T"]}]}`,
+    )
+    _ = tutor.post(
+      "/patterns",
+      `{"patterns":[{"letters":"u","sounds":["AH"]},{"letters":"-ed","sounds":["T"]}]}`,
+    )
+    expect not tutor.get("/words/upped").contains("double_consonant")
+
+    expect tutor.put("/suffix-rules/triple", `{"suffixes":["-ed"]}`).status() == 404
+    expect tutor.put("/suffix-rules/double_consonant", `{"suffixes":["ed"]}`).status() == 400
+    expect tutor.put("/suffix-rules/double_consonant", `{"suffixes":["-ed"]}`).status() == 200
+    expect tutor.get("/suffix-rules").json_at("items.0")
+      == `{"rule":"double_consonant","suffixes":["-ed"]}`
+    expect tutor.get("/words/upped").json_at("splits.0.1.suffix_rules") == `["double_consonant"]`
+  })
+}

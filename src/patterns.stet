@@ -11,6 +11,10 @@ pub const max_letters = 8
 // The same letters with other sounds are another pattern.
 pub data Pattern is Json { letters: Text, sounds: Sounds }
 
+// How a word's spelling changes when a suffix is added, as in "hopping", "hoping" and "cried".
+pub type SuffixRule = double_consonant | drop_e | y_to_i
+pub SuffixRule is Json
+
 pub fn with_silent_e(letters: Str) -> Text { "{letters}_e" }
 
 pub fn as_suffix(letters: Str) -> Text { "-{letters}" }

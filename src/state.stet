@@ -17,11 +17,12 @@ pub State is saved_state.Stored {
 
   fn rules(before: State, after: State, edit tx: Tx) {
     // A new table won't compile until it's listed here.
-    State { course: Course { words, patterns } } = after
+    State { course: Course { words, patterns, suffix_rules } } = after
 
     is_tutor = tx.role >= tutor_role
     by_tutor = words.all_changes(before.course.words, (_, _, _) => is_tutor)
       and patterns.all_changes(before.course.patterns, (_, _, _) => is_tutor)
+      and suffix_rules.all_changes(before.course.suffix_rules, (_, _, _) => is_tutor)
     tx.guard_rule("only a tutor changes the course", by_tutor)
 
     tx.guard_rule(

@@ -1,5 +1,5 @@
 // These tests break the rules in `State.rules` on purpose, which the routes never do.
-import ./course { Letters, Word }
+import ./course { Letters, RuleUse, Word }
 
 // Returns whether the rules let Ann make this edit, if she has this role.
 fn is_allowed(role: Int, before: State = State {}, make_edit: fn(edit State)) -> Bool {
@@ -15,4 +15,7 @@ test "only a tutor changes the course" {
   expect is_allowed(role, state => state.course.words.put("at", word)) == (role == tutor_role)
   letters = Letters { sounds: ["T"] }
   expect is_allowed(role, state => state.course.patterns.put("t", letters)) == (role == tutor_role)
+  covers = RuleUse { suffixes: ["-ed"] }
+  expect is_allowed(role, state => state.course.suffix_rules.put("drop_e", covers))
+    == (role == tutor_role)
 }

@@ -5,7 +5,8 @@ import server/http { Request, Response, Staff }
 import server/verbs { Verbs }
 import /src/align { Part }
 import /src/course { Course, Pronunciations, Word }
-import /src/patterns { Pattern }
+import /src/patterns { Pattern, SuffixRule }
+import /src/split
 import /src/state { database }
 import /src/writing { Spelling }
 import ./paging { Listed, Wanted }
@@ -20,7 +21,7 @@ pub fn add_routes(edit router: http.Router<Text>) {
   )
 }
 
-data Entry is Json { spelling: Text, sounds: Pronunciations }
+data Entry is Json { spelling: Text, sounds: Pronunciations, may_have_suffix: Bool = true }
 
 fn list(_: Staff<Text>, request: Request, wanted: Wanted) -> Listed<Entry> {
   database.read(request, state => {
@@ -28,11 +29,19 @@ fn list(_: Staff<Text>, request: Request, wanted: Wanted) -> Listed<Entry> {
     paging.listed(rows.page(wanted.from, wanted.limit, (spelling, word) => Entry {
       spelling,
       sounds: word.pronunciations,
+      may_have_suffix: word.may_have_suffix,
     }))
   })
 }
 
-data PartView is Json { letters: Text, sounds: Text, pattern: Pattern, is_in_course: Bool }
+data PartView is Json {
+  letters: Text,
+  sounds: Text,
+  pattern: Pattern,
+  is_in_course: Bool,
+  suffix_rules: List<SuffixRule>,
+}
+
 data WordView is Json { spelling: Text, sounds: Pronunciations, splits: List<List<PartView>> }
 
 // Shows how each of the word's pronunciations is split, so that a tutor can see what the course
@@ -42,7 +51,7 @@ fn show(_: Staff<Text>, request: Request, word: Str) -> WordView {
   database.read(request, state => {
     entry = error.found(state.course.words.get(spelling))
     splits = entry.pronunciations.map(said => {
-      align.align(state.course, spelling, said).map(part => view(state.course, part))
+      split.split(state.course, spelling, said).map(part => view(state.course, part))
     })
 
     WordView { spelling, sounds: entry.pronunciations, splits }
@@ -50,8 +59,14 @@ fn show(_: Staff<Text>, request: Request, word: Str) -> WordView {
 }
 
 fn view(course: Course, part: Part) -> PartView {
-  Part { letters, sounds, pattern } = part
-  PartView { letters, sounds, pattern, is_in_course: course.has_pattern(pattern) }
+  Part { letters, sounds, pattern, rules } = part
+  PartView {
+    letters,
+    sounds,
+    pattern,
+    is_in_course: course.has_pattern(pattern),
+    suffix_rules: rules,
+  }
 }
 
 type NewWords = List<Entry> where it.size <= 5_000, "must have at most 5,000 items"
@@ -72,7 +87,7 @@ fn save(tutor: Staff<Text>, request: Request, batch: Batch) -> Response {
       fail error.with_field(error.bad_request("is given twice"), field)
     }
 
-    words[spelling] = Word { pronunciations: new.sounds }
+    words[spelling] = Word { pronunciations: new.sounds, may_have_suffix: new.may_have_suffix }
   }
 
   database.write(request, tutor, (state, _) => {

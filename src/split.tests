@@ -1,0 +1,69 @@
+import ./course { RuleUse }
+import ./samples { add_words, course_with, describe }
+
+fn english() -> Course {
+  var course = course_with("""
+    a=AE c=K d=D e=EH e=IY ee=IY er=ER h=HH i=IH i_e=AY m=M n=N ng=NG o=AA o_e=OW or=AO.R p=P r=R
+    s=S s=Z sh=SH ss=S t=T ve=V y=AY
+    -ed=D -ed=T -er=ER -es=Z -ful=F.AH.L -ing=IH.NG -ly=L.IY -ly=IY -s=Z -y=IY
+    """)
+
+  add_words(edit course, """
+    hop=HH.AA.P hopping=HH.AA.P.IH.NG hopped=HH.AA.P.T hopper=HH.AA.P.ER hope=HH.OW.P
+    hoping=HH.OW.P.IH.NG hopeful=HH.OW.P.F.AH.L hopefully=HH.OW.P.F.AH.L.IY cry=K.R.AY
+    cried=K.R.AY.D crying=K.R.AY.IH.NG have=HH.AE.V having=HH.AE.V.IH.NG shine=SH.AY.N
+    shiny=SH.AY.N.IY shinier=SH.AY.N.IY.ER pass=P.AE.S passing=P.AE.S.IH.NG home=HH.OW.M
+    homes=HH.OW.M.Z see=S.IY seed=S.IY.D her=HH.ER herring=HH.EH.R.IH.NG corn=K.AO.R.N
+    corner=K.AO.R.N.ER tapping=T.AE.P.IH.NG acme=AE.K.M.IY acmes=AE.K.M.IY.Z acmed=AE.K.M.IY.D
+    """)
+
+  course.suffix_rules.put("double_consonant", RuleUse { suffixes: ["-ed", "-ing"] })
+  course.suffix_rules.put("drop_e", RuleUse { suffixes: ["-ed", "-es", "-ing", "-y"] })
+  course.suffix_rules.put("y_to_i", RuleUse { suffixes: ["-ed", "-er"] })
+  course
+}
+
+fn split_in(course: Course, spelling: Str) -> Text {
+  word = course.words.get(spelling) else panic("it isn't listed")
+  describe(course, split(course, spelling, word.pronunciations[0]))
+}
+
+fn split_english(spelling: Str) -> Text { split_in(english(), spelling) }
+
+test split_english {
+  "hopping"   => "h=HH o=AA pp=P(p)+double_consonant ing=IH.NG(-ing)"
+  "hopped"    => "h=HH o=AA pp=P(p)+double_consonant ed=T(-ed)"
+  "hoping"    => "h=HH o=OW(o_e) p=P ing=IH.NG(-ing)+drop_e"
+  "having"    => "h=HH a=AE v=V(ve) ing=IH.NG(-ing)+drop_e"
+  "cried"     => "c=K r=R i=AY(y)+y_to_i ed=D(-ed)"
+  "crying"    => "c=K r=R y=AY ing=IH.NG(-ing)"
+  "passing"   => "p=P a=AE ss=S ing=IH.NG(-ing)"
+  "homes"     => "h=HH o=OW(o_e) m=M e=(o_e) s=Z(-s)"
+  "hopefully" => "h=HH o=OW(o_e) p=P e=(o_e) ful=F.AH.L(-ful) ly=IY(-ly)"
+  "shinier"   => "sh=SH i=AY(i_e) n=N i=IY(-y)+drop_e+y_to_i er=ER(-er)"
+}
+
+test "a word that only looks built from another is split by its letters" {
+  expect split_english("seed") == "s=S ee=IY d=D"
+  expect split_english("acmed") == "a=AE c=K m=M e=IY d=D"
+  expect split_english("herring") == "h=HH e=EH r=R r=? i=IH ng=NG"
+}
+
+test "a suffix needs its base on the list, and a rule that covers it" {
+  expect split_english("tapping") == "t=T a=AE p=P p=? i=IH ng=NG"
+  expect split_english("hopper") == "h=HH o=AA p=P p=? er=ER"
+}
+
+test "a tutor can say that a word has no suffix" {
+  var course = english()
+  expect split_in(course, "corner") == "c=K or=AO.R n=N er=ER(-er)"
+  expect course.words.update("corner", word => word.may_have_suffix = false)
+  expect split_in(course, "corner") == "c=K or=AO.R n=N er=ER"
+}
+
+test "the check refuses a split that loses or changes a letter or a sound" {
+  parts = split(english(), "hop", "HH AA P")
+  expect not is_faithful(parts, "hip", "HH AA P") and not is_faithful(parts, "hop", "HH OW P")
+  long_o = Part { ..parts[1], sounds: "OW" }
+  expect not is_faithful([parts[0], long_o, parts[2]], "hop", "HH OW P")
+}
