@@ -1,5 +1,6 @@
 // The course that the tutors maintain.
 import server/store
+import ./lessons { Lesson, Skill }
 import ./patterns { Pattern, SuffixRule }
 import ./sounds { Pronunciation, Sounds }
 import ./writing { Spelling }
@@ -22,6 +23,7 @@ pub data Course {
   words: store.Table<Spelling, Word> = store.Table(),
   patterns: store.Table<Text, Letters> = store.Table(),      // by their letters
   suffix_rules: store.Table<Text, RuleUse> = store.Table(),  // by the rule's name
+  lessons: store.Table<Text, Lesson> = store.Table(),        // by their ids
 }
 
 pub Course is store.Tables
@@ -38,4 +40,17 @@ pub fn Course.has_pattern(self, pattern: Pattern) -> Bool {
 pub fn Course.suffixes_for(self, rule: SuffixRule) -> List<Text> {
   row = @suffix_rules.get(rule.name) else return []
   row.suffixes
+}
+
+pub fn Course.has_skill(self, skill: Skill) -> Bool {
+  match skill {
+    :pattern(pattern) => @has_pattern(pattern)
+    :suffix_rule(_) => true
+    :whole_word(spelling) => @words.has(spelling)
+  }
+}
+
+// Returns the lessons and their ids in teaching order. Those at the same position go by id.
+pub fn Course.sequence(self) -> List<(Text, Lesson)> {
+  @lessons.all().to_list().sorted_by(((_, lesson)) => lesson.position)
 }

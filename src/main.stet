@@ -10,6 +10,7 @@ import server/http
 import server/members
 import server/saved_state
 import ./routes/accounts
+import ./routes/lessons
 import ./routes/patterns
 import ./routes/suffix_rules
 import ./routes/words
@@ -20,6 +21,7 @@ fn add_routes(edit router: http.Router<Text>) {
   words.add_routes(edit router)
   patterns.add_routes(edit router)
   suffix_rules.add_routes(edit router)
+  lessons.add_routes(edit router)
   router.health("/healthz", () => true)
 }
 

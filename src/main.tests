@@ -1,5 +1,6 @@
 // These tests run the real server on a simulated network, disk and clock.
-import server/scenarios { TestClient, anonymous, as_user, day, kill, start, wait }
+import tasks
+import server/scenarios { Reply, TestClient, anonymous, as_user, day, kill, start, wait }
 
 fn with_server(scene: fn()) {
   scenarios.run(main, settings: ["HEAD_TUTOR=head", "HEAD_TUTOR_PASSWORD=head password"], scene)
@@ -125,5 +126,65 @@ test "a suffix rule is used for the suffixes that a tutor gives it" with scenari
     expect tutor.get("/suffix-rules").json_at("items.0")
       == `{"rule":"double_consonant","suffixes":["-ed"]}`
     expect tutor.get("/words/upped").json_at("splits.0.1.suffix_rules") == `["double_consonant"]`
+  })
+}
+
+// Saves a lesson that teaches these skills, which are written in JSON.
+fn put_lesson(tutor: TestClient, id: Str, position: Int, skills: [Str]) -> Reply {
+  tutor.put(
+    "/lessons/{id}",
+    "\{\"title\":\"On {id}\",\"position\":{position},\"teaches\":[{skills.join(",")}]}",
+  )
+}
+
+const sh = `{"pattern":{"letters":"sh","sounds":"SH"}}`
+
+test "lessons are listed in order, and can be moved and deleted" with scenarios {
+  with_server(() => {
+    tutor = log_in("head")
+    for (id, position) in [("c", 10), ("b", 20), ("a", 20), ("c", 30), ("d", 5)] {
+      expect put_lesson(tutor, id, position, [`{"suffix_rule":"drop_e"}`]).status() == 200
+    }
+
+    expect tutor.delete("/lessons/d").status() == 204
+    expect tutor.delete("/lessons/d").status() == 404
+    listed = tutor.get("/lessons")
+    expect List.filled_by(listed.int_at("items.size"), i => listed.text_at("items.{i}.id"))
+      == ["a", "b", "c"]
+  })
+}
+
+test "what a lesson teaches has to be in the course, and stays there" with scenarios {
+  with_server(() => {
+    tutor = log_in("head")
+    skills = [`{"whole_word":"SHIP"}`, sh]
+    _ = tutor.post("/words", ship)
+    expect put_lesson(tutor, "sh", 1, skills).text_at("field") == "teaches[1]"
+    _ = tutor.post("/patterns", `{"patterns":[{"letters":"sh","sounds":["SH"]}]}`)
+    expect put_lesson(tutor, "sh", 1, skills).text_at("teaches.0.whole_word") == "ship"
+
+    expect tutor.delete("/words/ship").status() == 409
+    expect tutor.delete("/patterns/sh").status() == 409
+    expect tutor.post("/patterns", `{"patterns":[{"letters":"sh","sounds":["CH"]}]}`).status()
+      == 409
+    expect tutor.post("/patterns", `{"patterns":[{"letters":"sh","sounds":["SH","CH"]}]}`).status()
+      == 200
+  })
+}
+
+test "when one tutor deletes a word as another puts it in a lesson, only one succeeds"
+    with scenarios {
+  with_server(() => {
+    tutor = log_in("head")
+    _ = tutor.post("/words", ship)
+    statuses = simulate(only: [], () => tasks.map_index(2, i => {
+      if i == 0 {
+        tutor.delete("/words/ship").status()
+      } else {
+        put_lesson(tutor, "a", 1, [`{"whole_word":"ship"}`]).status()
+      }
+    }))
+
+    expect statuses == [204, 400] or statuses == [409, 200]
   })
 }

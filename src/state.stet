@@ -17,12 +17,13 @@ pub State is saved_state.Stored {
 
   fn rules(before: State, after: State, edit tx: Tx) {
     // A new table won't compile until it's listed here.
-    State { course: Course { words, patterns, suffix_rules } } = after
+    State { course: Course { words, patterns, suffix_rules, lessons } } = after
 
     is_tutor = tx.role >= tutor_role
     by_tutor = words.all_changes(before.course.words, (_, _, _) => is_tutor)
       and patterns.all_changes(before.course.patterns, (_, _, _) => is_tutor)
       and suffix_rules.all_changes(before.course.suffix_rules, (_, _, _) => is_tutor)
+      and lessons.all_changes(before.course.lessons, (_, _, _) => is_tutor)
     tx.guard_rule("only a tutor changes the course", by_tutor)
 
     tx.guard_rule(
@@ -36,5 +37,32 @@ pub State is saved_state.Stored {
       patterns.size() <= 5_000,
       message: "There are too many patterns.",
     )
+
+    tx.guard_rule(
+      "the lessons have a limit",
+      lessons.size() <= 500,
+      message: "There are too many lessons.",
+    )
+
+    tx.guard_rule(
+      "a lesson teaches only what's in the course",
+      lessons_are_covered(before.course, after.course),
+      message: "A lesson teaches that, so change the lesson first.",
+    )
+  }
+}
+
+fn lessons_are_covered(before: Course, after: Course) -> Bool {
+  // The unchanged lessons are looked at only if this change may have taken something away.
+  only_adds = after.words.all_changes(before.words, (_, _, new) => new is not none)
+    and after.patterns.all_old_rows(before.patterns, _ => false)
+  if only_adds {
+    after.lessons.all_new_values(
+      before.lessons,
+      lesson => lesson.teaches,
+      skills => skills.all(skill => after.has_skill(skill)),
+    )
+  } else {
+    after.lessons.all().values().all(lesson => lesson.teaches.all(skill => after.has_skill(skill)))
   }
 }

@@ -1,5 +1,6 @@
 // These tests break the rules in `State.rules` on purpose, which the routes never do.
 import ./course { Letters, RuleUse, Word }
+import ./lessons { Lesson }
 
 // Returns whether the rules let Ann make this edit, if she has this role.
 fn is_allowed(role: Int, before: State = State {}, make_edit: fn(edit State)) -> Bool {
@@ -18,4 +19,24 @@ test "only a tutor changes the course" {
   covers = RuleUse { suffixes: ["-ed"] }
   expect is_allowed(role, state => state.course.suffix_rules.put("drop_e", covers))
     == (role == tutor_role)
+}
+
+const lesson = Lesson { title: "Doubling", position: 1, teaches: [:suffix_rule(:double_consonant)] }
+
+test "only a tutor changes the lessons" {
+  role = each(0, tutor_role)
+  expect is_allowed(role, state => state.course.lessons.put("a", lesson)) == (role == tutor_role)
+}
+
+test "there are at most 500 lessons" {
+  count = each(500, 501)
+  expect is_allowed(
+    tutor_role,
+    state => for i in 0..count { state.course.lessons.put("{i}", lesson) },
+  ) == (count == 500)
+}
+
+test "a lesson can't teach a word that isn't listed" {
+  unlisted = Lesson { ..lesson, teaches: [:whole_word("the")] }
+  expect not is_allowed(tutor_role, state => state.course.lessons.put("a", unlisted))
 }
