@@ -16,3 +16,11 @@ pub type Position = Int where 0 <= it <= 1_000_000
 pub type Skills = List<Skill> where it.size <= 200, "must have at most 200 items"
 
 pub data Lesson { title: Title, position: Position, teaches: Skills }
+
+// A lesson as it was when a student had it. It's a copy, so that a later edit to the lesson can't
+// credit the student with something that they weren't taught.
+pub data TaughtLesson { title: Text, skills: List<Skill>, at: Moment }
+
+pub fn Lesson.taught_at(self, at: Moment) -> TaughtLesson {
+  TaughtLesson { title: @title, skills: @teaches, at }
+}

@@ -8,13 +8,19 @@ import server/auth
 import server/config
 import server/http
 import server/members
+import server/private_rows
 import server/saved_state
+import ./access
 import ./routes/accounts
 import ./routes/lessons
 import ./routes/patterns
+import ./routes/students
 import ./routes/suffix_rules
 import ./routes/words
 import ./state { database, head_tutor_role, tutor_role }
+
+// So a student's record can only be read for that student or a tutor, whichever route tries.
+claim never uses private_rows.read_as except [access.student_for]
 
 fn add_routes(edit router: http.Router<Text>) {
   accounts.add_routes(edit router)
@@ -22,6 +28,7 @@ fn add_routes(edit router: http.Router<Text>) {
   patterns.add_routes(edit router)
   suffix_rules.add_routes(edit router)
   lessons.add_routes(edit router)
+  students.add_routes(edit router)
   router.health("/healthz", () => true)
 }
 

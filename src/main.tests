@@ -188,3 +188,65 @@ test "when one tutor deletes a word as another puts it in a lesson, only one suc
     expect statuses == [204, 400] or statuses == [409, 200]
   })
 }
+
+// Returns a new student, and their id.
+fn enroll(name: Str) -> (TestClient, Text) {
+  joined = anonymous().post("/join", "name={name}&password={name}+password", :form)
+  (as_user(name).with_login(joined), joined.text_at("id"))
+}
+
+const drop_e = `{"suffix_rule":"drop_e"}`
+const y_to_i = `{"suffix_rule":"y_to_i"}`
+
+test "a student's record has each lesson as it was taught" with scenarios {
+  with_server(() => {
+    (tutor, (ann, id)) = (log_in("head"), enroll("ann"))
+    _ = put_lesson(tutor, "e", 1, [drop_e])
+    expect tutor.put("/students/{id}/lessons/other", "").status() == 404
+    expect tutor.put("/students/nobody/lessons/e", "").status() == 404
+    expect tutor.put("/students/{id}/lessons/e", "").status() == 200
+
+    _ = put_lesson(tutor, "e", 1, [drop_e, y_to_i])
+    expect ann.get("/students/me/lessons").json_at("items.0.taught") == "[{drop_e}]"
+    _ = tutor.put("/students/{id}/lessons/e", "")
+    _ = tutor.delete("/lessons/e")
+    expect ann.get("/students/me/lessons").json_at("items.0.taught") == "[{drop_e},{y_to_i}]"
+
+    expect tutor.delete("/students/{id}/lessons/e").status() == 204
+    expect tutor.delete("/students/{id}/lessons/e").status() == 404
+    expect ann.get("/students/me/lessons").int_at("items.size") == 0
+  })
+}
+
+test "a record is seen by its student and by whoever is a tutor now" with scenarios {
+  with_server(() => {
+    (head, (ann, ann_id), (bo, bo_id)) = (log_in("head"), enroll("ann"), enroll("bo"))
+    record = "/students/{ann_id}/lessons"
+    _ = put_lesson(head, "e", 1, [drop_e])
+    expect ann.get(record).status() == 200 and bo.get(record).status() == 404
+    expect ann.put("{record}/e", "").status() == 403 and bo.get("/members").status() == 403
+
+    expect bo.put("/tutors/{bo_id}", "").status() == 403
+    expect head.put("/tutors/{bo_id}", "").status() == 204
+    expect bo.put("{record}/e", "").status() == 200 and bo.get(record).int_at("items.size") == 1
+    expect bo.get("/members").contains(ann_id)
+    expect bo.put("/tutors/{ann_id}", "").status() == 403
+
+    expect head.delete("/tutors/{bo_id}").status() == 204
+    expect bo.get(record).status() == 404
+  })
+}
+
+test "whatever fails, a lesson that was recorded is kept" with scenarios {
+  with_server(() => {
+    (tutor, (ann, id)) = (log_in("head"), enroll("ann"))
+    for i in 0..3 { _ = put_lesson(tutor, "lesson-{i}", i, [drop_e]) }
+    replies =
+      simulate(() => tasks.map_index(3, i => tutor.put("/students/{id}/lessons/lesson-{i}", "")))
+
+    saved = ann.get("/students/me/lessons")
+    for i, reply in replies {
+      if reply.end is :status(200) { expect saved.contains("lesson-{i}") }
+    }
+  })
+}

@@ -1,23 +1,36 @@
 // The stored data, and the rules that every change to it follows.
+import server/private_rows { Private }
 import server/saved_state { Tx }
 import server/store
 import ./course { Course }
+import ./lessons { TaughtLesson }
 
 // A member with no role is a student.
 pub const tutor_role = 1
 pub const head_tutor_role = 2
 
-pub type State { pub course: Course = Course {} }
+pub type State {
+  pub course: Course = Course {},
+  // by student and lesson
+  pub taught: store.Table<(Text, Text), Private<TaughtLesson>> = store.Table(),
+}
+
 pub State is store.Tables
 
 pub const database = saved_state.Database<State>.new()
+
+// Deletes a removed member's record. The library calls it as that member.
+pub fn State.remove_member(edit self, edit tx: Tx, _member_id: Str) {
+  State { course: _, taught: _ } = self  // A new table won't compile until it's listed here.
+  _ = @taught.remove_range(:under(tx.user_id))
+}
 
 pub State is saved_state.Stored {
   keeps_members = true
 
   fn rules(before: State, after: State, edit tx: Tx) {
     // A new table won't compile until it's listed here.
-    State { course: Course { words, patterns, suffix_rules, lessons } } = after
+    State { course: Course { words, patterns, suffix_rules, lessons }, taught } = after
 
     is_tutor = tx.role >= tutor_role
     by_tutor = words.all_changes(before.course.words, (_, _, _) => is_tutor)
@@ -48,6 +61,31 @@ pub State is saved_state.Stored {
       "a lesson teaches only what's in the course",
       lessons_are_covered(before.course, after.course),
       message: "A lesson teaches that, so change the lesson first.",
+    )
+
+    // A student's rows are removed in their own name when they leave.
+    recorded_by_tutor = taught.all_changes(before.taught, ((student, _), _, new) => {
+      is_tutor or (new is none and student == tx.user_id)
+    })
+
+    tx.guard_rule("only a tutor changes what a student has been taught", recorded_by_tutor)
+
+    as_taught = taught.all_changes(before.taught, ((student, id), _, new) => {
+      new is none
+        or (lessons.get(id) is some(lesson) and new == Private(student, lesson.taught_at(tx.now)))
+    })
+
+    tx.guard_rule("a student is credited with just what the lesson teaches", as_taught)
+
+    // Rows outlast their lessons, so the limit on lessons doesn't bound them.
+    within_limit = taught.all_changes(
+      before.taught,
+      ((student, _), _, _) => taught.count_under(student) <= 1_000,
+    )
+    tx.guard_rule(
+      "a student's record has a limit",
+      within_limit,
+      message: "That student's record is full.",
     )
   }
 }

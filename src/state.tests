@@ -40,3 +40,37 @@ test "a lesson can't teach a word that isn't listed" {
   unlisted = Lesson { ..lesson, teaches: [:whole_word("the")] }
   expect not is_allowed(tutor_role, state => state.course.lessons.put("a", unlisted))
 }
+
+fn with_lesson() -> State {
+  var state = State {}
+  state.course.lessons.put("a", lesson)
+  state
+}
+
+fn credit(edit state: State, student: Str, taught: Lesson) {
+  state.taught.put((student, "a"), Private(student, taught.taught_at(Moment.epoch())))
+}
+
+test "only a tutor changes what a student has been taught" {
+  role = each(0, tutor_role)
+  var before = with_lesson()
+  credit(edit before, "bo", lesson)
+  expect is_allowed(role, before, state => credit(edit state, "ann", lesson))
+    == (role == tutor_role)
+  expect is_allowed(role, before, state => state.taught.remove(("bo", "a"))) == (role == tutor_role)
+}
+
+test "a student is credited with just what the lesson teaches" {
+  more = Lesson { ..lesson, teaches: lesson.teaches + [:suffix_rule(:drop_e)] }
+  expect not is_allowed(tutor_role, with_lesson(), state => credit(edit state, "bo", more))
+  expect not is_allowed(tutor_role, state => credit(edit state, "bo", lesson))
+}
+
+test "a removed member's record is deleted, and nobody else's is" {
+  var before = with_lesson(), tx = saved_state.fake_tx("ann", Moment.epoch())
+  for student in ["ann", "bo"] { credit(edit before, student, lesson) }
+  expect is_allowed(0, before, state => {
+    state.remove_member(edit tx, "ann")
+    expect state.taught.all().keys() == [("bo", "a")]
+  })
+}

@@ -1,12 +1,15 @@
-// Signing up, logging in and leaving.
+// Signing up, logging in and leaving, and who is a tutor.
+import error
 import server/account
-import server/http { Anyone, NoLimit, Request, Response, SignedIn }
+import server/http { Anyone, NoLimit, Request, Response, SignedIn, Staff }
 import server/members
 import server/verbs { Verbs }
-import /src/state { database }
+import /src/state { database, head_tutor_role, tutor_role }
 
 pub fn add_routes(edit router: http.Router<Text>) {
   router.write("POST /logout", log_out)
+  router.write("PUT /tutors/:member", appoint)
+  router.write("DELETE /tutors/:member", dismiss)
 
   // These hash a password, so they get a longer time limit.
   router.with(members.slow, group => {
@@ -33,4 +36,21 @@ fn log_out(caller: SignedIn<Text>, request: Request) -> Response {
 fn leave(caller: SignedIn<Text>, request: Request) -> Response {
   password = account.password_if_sent(request)
   members.delete_account(request, caller, password, database, password_grace: 600s)
+}
+
+fn appoint(head: Staff<Text>, request: Request, member: Str) -> Response {
+  set_role(head, request, member, tutor_role)
+}
+
+fn dismiss(head: Staff<Text>, request: Request, member: Str) -> Response {
+  set_role(head, request, member, 0)
+}
+
+fn set_role(head: Staff<Text>, request: Request, member: Str, role: Int) -> Response {
+  if head.role < head_tutor_role { fail error.forbidden("only the head tutor may do that") }
+  database.write(request, head, (_, tx) => {
+    members.set_role(edit tx, member, role, members.as_staff(head), database)
+    if role < tutor_role { tx.withhold_stored_responses(member) }
+    http.empty(204)
+  })
 }

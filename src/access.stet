@@ -1,0 +1,33 @@
+// Who may see what a student has been taught. Handlers look inside those rows only through here.
+import error
+import server/http { SignedIn }
+import server/private_rows { Reader }
+import ./lessons { TaughtLesson }
+import ./state { State, tutor_role }
+
+// The right to see one student's record.
+pub check Student { reader: Reader }
+
+// In a path, "me" stands for the caller. Another student gets 404, as for an id that nobody has.
+pub fn student_for(caller: SignedIn<Text>, named: Str) -> Student {
+  claim if succeeds {
+    result.reader.owner == caller.id or caller.role >= tutor_role
+  }
+
+  id = id_for(caller.id, named)
+  if id != caller.id and caller.role < tutor_role { fail error.not_found() }
+  Student { reader: private_rows.read_as(id) }
+}
+
+pub fn id_for(caller_id: Str, named: Str) -> Text {
+  if named == "me" { caller_id } else { named }
+}
+
+pub fn Student.id(self) -> Str { @reader.owner }
+
+// Returns the lessons that the student has had, each with its id.
+pub fn Student.lessons_taught(self, state: State) -> List<(Text, TaughtLesson)> {
+  state.taught.all().under(@id()).to_list().map((((_, id), stored)) => {
+    (id, stored.read(@reader) else panic("a row is kept under its owner's id"))
+  })
+}

@@ -1,0 +1,68 @@
+// The routes for the students, and for what each has been taught.
+import error
+import json { Json }
+import server/http { Request, Response, SignedIn, Staff }
+import server/members
+import server/private_rows { Private }
+import server/verbs { Verbs }
+import /src/access
+import /src/lessons { LessonId, Skill, TaughtLesson }
+import /src/state { database, State, tutor_role }
+import ./paging { Listed, Wanted }
+
+pub fn add_routes(edit router: http.Router<Text>) {
+  router.read("GET /members", list_members)
+  router.read("GET /students/:student/lessons", list_taught)
+  router.write("PUT /students/:student/lessons/:lesson", record)
+  router.write("DELETE /students/:student/lessons/:lesson", take_back)
+  members.on_removed(edit router, database, State.remove_member)
+}
+
+data MemberView is Json { id: Text, name: Text, is_tutor: Bool }
+
+fn list_members(_: Staff<Text>, wanted: Wanted) -> Listed<MemberView> {
+  page = database.members().list(wanted.from, wanted.limit)
+  items = page.items.map(member => MemberView {
+    id: member.id,
+    name: member.name,
+    is_tutor: member.role >= tutor_role,
+  })
+
+  Listed { items, next: page.next }
+}
+
+data TaughtView is Json { id: Text, title: Text, taught: List<Skill>, at: Moment }
+data Record is Json { items: List<TaughtView> }
+
+fn view(id: Str, lesson: TaughtLesson) -> TaughtView {
+  TaughtView { id, title: lesson.title, taught: lesson.skills, at: lesson.at }
+}
+
+fn list_taught(caller: SignedIn<Text>, request: Request, student: Str) -> Record {
+  allowed = access.student_for(caller, student)
+  _ = error.found(database.members().get(allowed.id()))
+  database.read(request, state => {
+    items = allowed.lessons_taught(state).map(((id, lesson)) => view(id, lesson))
+    Record { items: items.sorted_by(item => item.at) }
+  })
+}
+
+// Records that the student has had the lesson as it now stands, in place of any earlier version.
+fn record(tutor: Staff<Text>, request: Request, student: Str, lesson: LessonId) -> Response {
+  database.write(request, tutor, (state, tx) => {
+    id = access.id_for(tx.user_id, student)
+    _ = error.found(tx.members.get(id))
+    taught = error.found(state.course.lessons.get(lesson)).taught_at(tx.now)
+    state.taught.put((id, lesson), Private(id, taught))
+    http.json_of(200, view(lesson, taught))
+  })
+}
+
+fn take_back(tutor: Staff<Text>, request: Request, student: Str, lesson: LessonId) -> Response {
+  database.write(request, tutor, (state, tx) => {
+    key: (Text, Text) = (access.id_for(tx.user_id, student), lesson)
+    if not state.taught.has(key) { fail error.not_found() }
+    state.taught.remove(key)
+    http.empty(204)
+  })
+}
