@@ -1,12 +1,24 @@
 // Builds small courses for the other modules' tests.
 import ./align { Part }
 import ./course { Course, Letters, Word }
-import ./patterns { Pattern }
+import ./lessons { Skill }
+import ./patterns { Pattern, SuffixRule }
 
 // Reads a pattern that's written as "x=K.S", or as "e=" if it's silent.
 pub fn pattern(written: Str) -> Pattern {
   (letters, sounds) = written.cut('=')
   Pattern { letters, sounds: (sounds else panic("a pattern needs its =")).replace(".", " ") }
+}
+
+// Reads patterns, rules such as "+drop_e", and whole words.
+pub fn skills(written: Str) -> Set<Skill> {
+  Set.of(written.words().map(item => {
+    if item.strip_prefix("+") is some(rule) {
+      return Skill.suffix_rule(SuffixRule.from_name(rule) else panic("no such rule"))
+    }
+
+    if item.has('=') { Skill.pattern(pattern(item)) } else { Skill.whole_word(item) }
+  }))
 }
 
 pub fn course_with(patterns: Str) -> Course {

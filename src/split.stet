@@ -16,7 +16,7 @@ pub fn split(course: Course, spelling: Str, pronunciation: Str) -> List<Part> {
 
 // Whether the parts have all of the word's letters and sounds in order, and each makes the sounds
 // that its pattern says. The e of a pattern like a_e is silent, since the a has those.
-fn is_faithful(parts: [Part], spelling: Str, pronunciation: Str) -> Bool {
+pub fn is_faithful(parts: [Part], spelling: Str, pronunciation: Str) -> Bool {
   parts.size > 0
     and parts.all(part => not part.letters.is_empty())
     and parts.map(part => part.letters).join("") == spelling

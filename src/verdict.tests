@@ -1,0 +1,31 @@
+import ./course { RuleUse }
+import ./samples { add_words, course_with, skills }
+
+fn verdict_for(spelling: Str, taught: Str) -> Verdict {
+  var course = course_with(
+    "c=K c=S e=EH ea=IY ea=EH d=D h=HH i=IH n=N o=AA o=AH p=P r=R s=S sh=SH t=T -ing=IH.NG"
+  )
+  add_words(edit course, """
+    cent=S.EH.N.T ship=SH.IH.P said=S.EH.D read=R.IY.D read=R.EH.D hop=HH.AA.P
+    hopping=HH.AA.P.IH.NG
+    """)
+
+  course.suffix_rules.put("double_consonant", RuleUse { suffixes: ["-ing"] })
+  look_up(course, spelling).verdict(skills(taught))
+}
+
+test verdict_for {
+  "cent", "c=S e=EH n=N t=T"                    => :readable
+  "cent", "c=K s=S e=EH n=N t=T"                => :needs_teaching
+  "ship", "s=S h=HH i=IH p=P"                   => :needs_teaching
+  "said", "s=S e=EH d=D"                        => :needs_teaching
+  "said", "said"                                => :readable
+  "read", "r=R ea=IY d=D"                       => :needs_teaching
+  "read", "r=R ea=IY ea=EH d=D"                 => :readable
+  "hopping", "h=HH o=AA p=P -ing=IH.NG"         => :needs_teaching
+  "hopping", "h=HH o=AA p=P +double_consonant"  => :needs_teaching
+  "hopping", "hop -ing=IH.NG +double_consonant" => :needs_teaching
+  "hopping", "h=HH o=AA p=P -ing=IH.NG +double_consonant" => :readable
+  "hip", "h=HH i=IH p=P hip"                    => :unknown
+  "shipping", "sh=SH i=IH p=P -ing=IH.NG +double_consonant" => :unknown
+}
