@@ -37,6 +37,13 @@ fn letter_size(text: Str) -> Size {
   size
 }
 
+// Returns the size in bytes of the first `count` letters.
+pub fn letters_size(text: Str, count: Int) -> Size {
+  var size = 0
+  for _ in 0..count { size += letter_size(text[size..]) }
+  size
+}
+
 fn starts_word(text: Str) -> Bool {
   text.bytes.decode_char(0) is some((c, _)) and is_letter_or_digit(c) and not is_apostrophe(c)
 }
@@ -58,6 +65,34 @@ fn word_size(text: Str) -> Size {
     size = end
   }
 
+  size
+}
+
+// A word, or what stands between two words.
+pub data Segment { text: Str, is_word: Bool }
+
+pub spec fn joined(segments: [Segment]) -> [u8] { segments.flat_map(segment => segment.text.bytes) }
+
+pub fn segments(passage: Str) -> List<Segment> {
+  claim joined(result) == passage.bytes
+
+  var found = List<Segment>(), rest = passage
+  while not rest.is_empty() {
+    invariant joined(found) + rest.bytes == passage.bytes
+
+    is_word = starts_word(rest)
+    size = if is_word { word_size(rest) } else { gap_size(rest) }
+    found.push(Segment { text: rest[..size], is_word })
+    rest = rest[size..]
+  }
+
+  found
+}
+
+// Returns the size in bytes of what comes before the text's first word.
+fn gap_size(text: Str) -> Size {
+  var size = 0
+  while size < text.size and not starts_word(text[size..]) { size += letter_size(text[size..]) }
   size
 }
 
