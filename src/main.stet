@@ -13,6 +13,7 @@ import server/saved_state
 import ./access
 import ./routes/accounts
 import ./routes/lessons
+import ./routes/passages
 import ./routes/patterns
 import ./routes/students
 import ./routes/suffix_rules
@@ -29,6 +30,7 @@ fn add_routes(edit router: http.Router<Text>) {
   suffix_rules.add_routes(edit router)
   lessons.add_routes(edit router)
   students.add_routes(edit router)
+  passages.add_routes(edit router)
   router.health("/healthz", () => true)
 }
 

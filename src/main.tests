@@ -1,4 +1,5 @@
 // These tests run the real server on a simulated network, disk and clock.
+import json
 import tasks
 import server/scenarios { Reply, TestClient, anonymous, as_user, day, kill, start, wait }
 
@@ -248,5 +249,62 @@ test "whatever fails, a lesson that was recorded is kept" with scenarios {
     for i, reply in replies {
       if reply.end is :status(200) { expect saved.contains("lesson-{i}") }
     }
+  })
+}
+
+fn check(client: TestClient, passage: Str, student: Str = "me") -> Reply {
+  client.post("/students/{student}/check", json.object().put("passage", passage).finish())
+}
+
+const i_and_p = `{"pattern":{"letters":"i","sounds":"IH"}},{"pattern":{"letters":"p","sounds":"P"}}`
+
+// Lists "ship", with a lesson on its i and p, and another on its sh.
+fn add_ship_course(tutor: TestClient) {
+  _ = tutor.post("/words", ship)
+  patterns = `[{"letters":"sh","sounds":["SH"]},{"letters":"i","sounds":["IH"]},{"letters":"p","sounds":["P"]}]`
+  _ = tutor.post("/patterns", `{"patterns":` + patterns + "}")
+  expect put_lesson(tutor, "ip", 1, [i_and_p]).status() == 200
+  expect put_lesson(tutor, "sh", 2, [sh]).status() == 200
+}
+
+test "a word becomes readable when its last pattern is taught, and only for that student"
+    with scenarios {
+  with_server(() => {
+    (tutor, (ann, id), bo) = (log_in("head"), enroll("ann"), sign_up("bo"))
+    add_ship_course(tutor)
+    _ = tutor.put("/students/{id}/lessons/ip", "")
+
+    first = check(ann, "Ship ahoy!")
+    expect first.json_at("share")
+      == `{"words":2,"readable":0,"needs_teaching":1,"unknown":1,"percent":0}`
+    expect first.json_at("pieces.0")
+      == `{"text":"Sh","mark":"needs_teaching","word":0,"sounds":"SH","needs":[` + sh + "]}"
+    expect first.json_at("pieces.3") == `{"text":" ","mark":"between_words"}`
+    expect first.json_at("pieces.4") == `{"text":"ahoy","mark":"unknown","word":1}`
+
+    // Adding sh to a lesson that Ann has had doesn't teach it to her.
+    _ = put_lesson(tutor, "ip", 1, [i_and_p, sh])
+    expect check(ann, "Ship ahoy!").int_at("share.percent") == 0
+
+    _ = tutor.put("/students/{id}/lessons/sh", "")
+    expect check(ann, "Ship ahoy!").int_at("share.percent") == 50
+    expect check(tutor, "Ship ahoy!", id).int_at("share.percent") == 50
+    expect check(bo, "Ship ahoy!").int_at("share.percent") == 0
+    expect check(bo, "Ship ahoy!", id).status() == 404
+    expect check(tutor, "Ship ahoy!", "nobody").status() == 404
+  })
+}
+
+test "the pieces that are sent join back into the passage" with scenarios {
+  with_server(() => {
+    add_ship_course(log_in("head"))
+    ann = sign_up("ann")
+    passage = "\u{FEFF}“S\u{AD}HIP’s\tship”\r\n\u{0}\\ \"e\u{301}\" 👩‍👧 ship "
+    reply = check(ann, passage)
+    expect List
+        .filled_by(reply.int_at("pieces.size"), i => reply.text_at("pieces.{i}.text"))
+        .join("")
+      == passage
+    expect check(ann, "a".repeat(100_001)).status() == 400
   })
 }

@@ -8,6 +8,7 @@ import ./writing { Spelling }
 pub fn split(course: Course, spelling: Str, pronunciation: Str) -> List<Part> {
   claim is_faithful(result, spelling, pronunciation)
 
+  // allow(may-not-terminate): a base has fewer sounds than its word, which has at most 48.
   parts = split_at_suffix(course, spelling, pronunciation)
     else align.align(course, spelling, pronunciation)
   if not is_faithful(parts, spelling, pronunciation) { panic("a split doesn't match its word") }
@@ -31,7 +32,6 @@ fn is_silent_e(part: Part) -> Bool {
 // How a word is built from another word on the list.
 data Derivation { base: Spelling, base_sounds: Text, suffix: Part, rule: SuffixRule? }
 
-// The base has fewer sounds than the word, so this recursion ends.
 fn split_at_suffix(course: Course, spelling: Str, pronunciation: Str) -> List<Part>? {
   Derivation { base, base_sounds, suffix, rule } = try derivation(course, spelling, pronunciation)
   var parts = split(course, base, base_sounds)

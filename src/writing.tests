@@ -21,13 +21,15 @@ test "a spelling is its own spelling" (written: Text) {
   if spelling_of("a{written}") is some(spelling) { expect spelling_of(spelling) == spelling }
 }
 
-fn words_in(passage: Str) -> Text { segments(passage).filter(it => it.is_word).map(it => copy it.text).join("|") }
+fn words_in(passage: Str) -> Text {
+  segments(passage).filter(it => it.is_word).map(it => copy it.text).join("|")
+}
 
 test words_in {
-  "" => ""
-  " ...\r\n" => ""
-  "'Run,' said Sam’s dog." => "Run|said|Sam’s|dog"
+  ""                             => ""
+  " ...\r\n"                     => ""
+  "'Run,' said Sam’s dog."       => "Run|said|Sam’s|dog"
   "a well-fed cat—the dogs' 2nd" => "a|well|fed|cat|the|dogs|2nd"
-  "cat\u{AD}nap cat\u{200B}nap" => "cat\u{AD}nap|cat|nap"
+  "cat\u{AD}nap cat\u{200B}nap"  => "cat\u{AD}nap|cat|nap"
   "\u{FEFF}hi🙂there\u{A0}it''s" => "hi|there|it|s"
 }

@@ -1,0 +1,63 @@
+import ./samples { add_words, course_with, skills }
+
+fn small_course() -> Course {
+  var course = course_with("a=AE c=K h=HH i=IH p=P s=S sh=SH t=T")
+  add_words(edit course, "cat=K.AE.T sat=S.AE.T ship=SH.IH.P the=DH.AH")
+  course
+}
+
+test "each word is counted as often as it comes, whatever its case" {
+  report =
+    assess(small_course(), skills("a=AE c=K s=S t=T the"), "The cat sat. The SHIP, the ship, sank!")
+  expect report.share == Share { words: 8, readable: 5, needs_teaching: 2, unknown: 1, percent: 62 }
+  expect report.words.map(word => "{word.spelling} {word.count} {word.verdict.name}") == [
+    "the 3 readable",
+    "cat 1 readable",
+    "sat 1 readable",
+    "ship 2 needs_teaching",
+    "sank 1 unknown",
+  ]
+  expect report.words[3].needs == skills("sh=SH i=IH p=P").keys()
+  expect report.pieces.filter(piece => piece.word == 3).map(piece => piece.text)
+    == ["SH", "I", "P", "sh", "i", "p"]
+}
+
+test "one hard word in a thousand keeps the share under 100%" {
+  expect assess(small_course(), skills("the"), "the ".repeat(999) + "cat").share.percent == 99
+}
+
+test "a passage with no words has no share" {
+  expect assess(small_course(), skills(""), each("", " ?! ")).share.percent is none
+}
+
+test "a word too long for the list is unknown" {
+  expect assess(small_course(), skills(""), "a".repeat(49)).share.unknown == 1
+}
+
+type Scrap = cat | ship | the | space | apostrophe | soft_hyphen | accent | other(Text)
+
+fn Scrap.text(self) -> Text {
+  match self {
+    :cat => "Cat"
+    :ship => "sHip"
+    :the => "the"
+    :space => " "
+    :apostrophe => "’"
+    :soft_hyphen => "\u{AD}"
+    :accent => "\u{301}"
+    :other(text) => text
+  }
+}
+
+test "the pieces agree with the words, whatever the passage" (scraps: List<Scrap>) {
+  passage = scraps.map(scrap => scrap.text()).join("")
+  report = assess(small_course(), skills("a=AE c=K t=T p=P the"), passage)
+  expect report.pieces.map(piece => piece.text).join("") == passage
+  expect report.pieces.all(piece => piece.text.size > 0)
+  expect report.share.words == writing.segments(passage).count(segment => segment.is_word)
+  for place, word in report.words {
+    marks = report.pieces.filter(piece => piece.word == place).map(piece => piece.mark)
+    expect (word.verdict is :readable) == marks.all(it => it is :taught | :taught_whole)
+    expect (word.verdict is :unknown) == marks.has(:unknown)
+  }
+}
