@@ -282,11 +282,16 @@ test "a word becomes readable when its last pattern is taught, and only for that
     expect first.json_at("pieces.3") == `{"text":" ","mark":"between_words"}`
     expect first.json_at("pieces.4") == `{"text":"ahoy","mark":"unknown","word":1}`
 
+    expect first.json_at("next_lesson")
+      == `{"id":"sh","title":"On sh","unlocks":1,"words":["ship"]}`
+    expect first.json_at("to_teach") == `[{"skill":` + sh + `,"words":1,"lesson":"sh"}]`
+
     // Adding sh to a lesson that Ann has had doesn't teach it to her.
     _ = put_lesson(tutor, "ip", 1, [i_and_p, sh])
     expect check(ann, "Ship ahoy!").int_at("share.percent") == 0
 
     _ = tutor.put("/students/{id}/lessons/sh", "")
+    expect check(ann, "Ship ahoy!").json_at("next_lesson") == "null"
     expect check(ann, "Ship ahoy!").int_at("share.percent") == 50
     expect check(tutor, "Ship ahoy!", id).int_at("share.percent") == 50
     expect check(bo, "Ship ahoy!").int_at("share.percent") == 0

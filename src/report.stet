@@ -1,34 +1,47 @@
 // The answer to "can I read this yet?"
 import json { Json }
+import ./advice { NextLesson, ToTeach }
 import ./course { Course }
 import ./lessons { Skill }
 import ./marking { Piece }
-import ./verdict { SplitWord, Verdict }
+import ./verdict { JudgedWord, SplitWord }
 import ./writing { Segment }
-
-// One of the passage's different words. `count` is how many times it comes.
-pub data WordReport is Json { spelling: Text, count: Size, verdict: Verdict, needs: List<Skill> }
 
 // `percent` is none if the passage has no words.
 pub data Share { words: Int, readable: Int, needs_teaching: Int, unknown: Int, percent: Int? }
 pub Share is Json { writes_null = true }
 
-pub data Report { share: Share, words: List<WordReport>, pieces: List<Piece> }
+pub data Report {
+  share: Share,
+  next_lesson: NextLesson?,
+  to_teach: List<ToTeach>,
+  words: List<JudgedWord>,
+  pieces: List<Piece>,
+}
+
 pub Report is Json { writes_null = true }
 
 pub fn assess(course: Course, known: Set<Skill>, passage: Str) -> Report {
   claim marking.joined(result.pieces) == passage.bytes
   claim every word in result.words { is_judged(word, course, known) }
   claim result.share == share_of(result.words)
+  claim result.next_lesson == advice.next_lesson(course.sequence(), result.words)
 
   segments = writing.segments(passage)
   tally = Tally.of(segments)
   split_words = tally.spellings.map(spelling => verdict.look_up(course, spelling))
-  words = List.filled_by(split_words.size, at => judge(split_words[at], tally.counts[at], known))
-  Report { share: share_of(words), words, pieces: mark(segments, tally.places, split_words, known) }
+  words = List.filled_by(split_words.size, at => split_words[at].judge(tally.counts[at], known))
+  sequence = course.sequence()
+  Report {
+    share: share_of(words),
+    next_lesson: advice.next_lesson(sequence, words),
+    to_teach: advice.to_teach(sequence, words),
+    words,
+    pieces: mark(segments, tally.places, split_words, known),
+  }
 }
 
-spec fn is_judged(word: WordReport, course: Course, known: Set<Skill>) -> Bool {
+spec fn is_judged(word: JudgedWord, course: Course, known: Set<Skill>) -> Bool {
   (word.verdict is :unknown) == (course.words.row(word.spelling) is none)
     and (word.verdict is :readable)
       == verdict.can_read(verdict.look_up(course, word.spelling), known)
@@ -62,15 +75,6 @@ fn Tally.of(segments: [Segment]) -> Tally {
   tally
 }
 
-fn judge(word: SplitWord, count: Size, known: Set<Skill>) -> WordReport {
-  WordReport {
-    spelling: word.spelling,
-    count,
-    verdict: word.verdict(known),
-    needs: Set.of(word.needs(known)).keys(),
-  }
-}
-
 fn mark(
   segments: [Segment],
   places: [Size?],
@@ -92,7 +96,7 @@ fn mark(
   pieces
 }
 
-fn share_of(words: [WordReport]) -> Share {
+fn share_of(words: [JudgedWord]) -> Share {
   claim result.words == words.sum(word => word.count)
   claim result.readable == words.sum(word => if word.verdict is :readable { word.count } else { 0 })
   claim result.readable + result.needs_teaching + result.unknown == result.words

@@ -40,9 +40,20 @@ pub spec fn is_taught(part: Part, known: Set<Skill>) -> Bool {
   known.has(:pattern(part.pattern)) and every rule in part.rules { known.has(:suffix_rule(rule)) }
 }
 
+spec fn takes(part: Part, skill: Skill) -> Bool {
+  match skill {
+    :pattern(pattern) => pattern == part.pattern
+    :suffix_rule(rule) => part.rules.has(rule)
+    :whole_word(_) => false
+  }
+}
+
 // Returns what the student still has to be taught to read these letters.
 pub fn needs_of(part: Part, known: Set<Skill>) -> List<Skill> {
   claim result.is_empty() == is_taught(part, known)
+  claim every skill: Skill {
+    result.has(skill) == (takes(part, skill) and not known.has(skill))
+  }
 
   all: List<Skill> = [Skill.pattern(part.pattern)] + part.rules.map(rule => Skill.suffix_rule(rule))
   all.filter(skill => not known.has(skill))
@@ -52,8 +63,16 @@ pub fn SplitWord.is_taught_whole(self, known: Set<Skill>) -> Bool {
   known.has(:whole_word(@spelling))
 }
 
+pub spec fn lacks(word: SplitWord, known: Set<Skill>, skill: Skill) -> Bool {
+  not known.has(:whole_word(word.spelling)) and not known.has(skill) and any parts in word.splits {
+    any part in parts { takes(part, skill) }
+  }
+}
+
 // Returns the patterns and rules that stand between the student and this word. It may repeat one.
 pub fn SplitWord.needs(self, known: Set<Skill>) -> List<Skill> {
+  claim every skill: Skill { result.has(skill) == lacks(self, known, skill) }
+
   if @is_taught_whole(known) { return [] }
   @splits.flat_map(parts => parts.flat_map(part => needs_of(part, known)))
 }
@@ -64,6 +83,42 @@ pub fn SplitWord.verdict(self, known: Set<Skill>) -> Verdict {
 
   if @splits.is_empty() { return :unknown }
   if @needs(known).is_empty() { :readable } else { :needs_teaching }
+}
+
+// One of a passage's different words. `count` is how many times it comes.
+pub data JudgedWord is Json { spelling: Text, count: Size, verdict: Verdict, needs: List<Skill> }
+
+pub fn SplitWord.judge(self, count: Size, known: Set<Skill>) -> JudgedWord {
+  claim result.spelling == @spelling and result.count == count and result.verdict == @verdict(known)
+  claim every skill: Skill { result.needs.has(skill) == lacks(self, known, skill) }
+
+  JudgedWord {
+    spelling: @spelling,
+    count,
+    verdict: @verdict(known),
+    needs: Set.of(@needs(known)).keys(),
+  }
+}
+
+// A word becomes readable once all that it lacks has been taught, and no sooner.
+pub proof fn what_lacks_is_enough(word: SplitWord, known: Set<Skill>, more: Set<Skill>) {
+  require word.splits.size > 0, not more.has(:whole_word(word.spelling))
+  require every skill: Skill {
+    if known.has(skill) { more.has(skill) }
+  }
+
+  claim can_read(word, more) == every skill: Skill {
+    if lacks(word, known, skill) { more.has(skill) }
+  }
+
+  prove every parts in word.splits {
+    every part in parts {
+      (known.has(:pattern(part.pattern)) or lacks(word, known, :pattern(part.pattern)))
+        and every rule in part.rules {
+          known.has(:suffix_rule(rule)) or lacks(word, known, :suffix_rule(rule))
+        }
+    }
+  }
 }
 
 // The harm, in a student's terms: without the whole word, one sound that they were never taught for

@@ -1,0 +1,94 @@
+// Says what to teach next.
+import json { Json }
+import ./lessons { Lesson, Skill }
+import ./verdict { JudgedWord, SplitWord }
+
+// `unlocks` is how many of the passage's words the lesson would make readable, counting repeats,
+// and `words` lists the different ones.
+pub data NextLesson is Json { id: Text, title: Text, unlocks: Int, words: List<Text> }
+
+pub fn next_lesson(sequence: [(Text, Lesson)], words: [JudgedWord]) -> NextLesson? {
+  claim if result is some(next) {
+    next.unlocks > 0
+      and any (id, lesson) in sequence { id == next.id and next.unlocks == gain(lesson, words) }
+  }
+
+  claim every (_, lesson) in sequence { gain(lesson, words) <= (result?.unlocks else 0) }
+
+  gains = sequence.map(((_, lesson)) => count_unlocked(lesson, words))
+  best = try first_largest(gains)
+  (id, lesson) = sequence[best]
+  teaches = Set.of(lesson.teaches)
+  unlocked = words.filter(word => unlocks(teaches, word)).map(word => word.spelling)
+  NextLesson { id, title: lesson.title, unlocks: gains[best], words: unlocked }
+}
+
+// Returns the place of the first of the largest gains, or none if nothing gains.
+fn first_largest(gains: [Int]) -> Size? {
+  claim match result {
+    some(best) => best < gains.size and gains[best] > 0 and every at, each in gains {
+      if at < best { each < gains[best] } else { each <= gains[best] }
+    }
+    none => every each in gains { each <= 0 }
+  }
+
+  largest = try gains.max()
+  if largest > 0 { gains.find(largest) } else { none }
+}
+
+pub spec fn gain(lesson: Lesson, words: [JudgedWord]) -> Int {
+  words.sum(word => if unlocks(Set.of(lesson.teaches), word) { word.count } else { 0 })
+}
+
+fn count_unlocked(lesson: Lesson, words: [JudgedWord]) -> Int {
+  claim result == gain(lesson, words)
+
+  teaches = Set.of(lesson.teaches)
+  words.sum(word => if unlocks(teaches, word) { word.count } else { 0 })
+}
+
+fn unlocks(teaches: Set<Skill>, word: JudgedWord) -> Bool {
+  word.verdict is :needs_teaching
+    and (word.needs.all(skill => teaches.has(skill)) or teaches.has(:whole_word(word.spelling)))
+}
+
+// The harm: a student takes the lesson, and still can't read a word that it was said to unlock.
+// This also shows that no word is left out of a lesson's count.
+pub proof fn a_lesson_unlocks_what_it_promises(
+  word: SplitWord,
+  count: Size,
+  known: Set<Skill>,
+  teaches: Set<Skill>,
+  after: Set<Skill>,
+) {
+  require every skill: Skill { after.has(skill) == (known.has(skill) or teaches.has(skill)) }
+  claim unlocks(teaches, word.judge(count, known))
+    == (not verdict.can_read(word, known) and verdict.can_read(word, after))
+
+  if word.splits.size > 0 and not after.has(:whole_word(word.spelling)) {
+    verdict.what_lacks_is_enough(word, known, after)
+  }
+}
+
+// A pattern or a rule that the passage needs. `words` is how many of its words do, counting
+// repeats, and `lesson` is the first that teaches it, if any does.
+pub data ToTeach { skill: Skill, words: Int, lesson: Text? }
+pub ToTeach is Json { writes_null = true }
+
+// Those that the most words need come first.
+pub fn to_teach(sequence: [(Text, Lesson)], words: [JudgedWord]) -> List<ToTeach> {
+  var needed = Map<Skill, ToTeach>()
+  for word in words {
+    for skill in word.needs {
+      needed.get_or_insert(skill, ToTeach { skill, words: 0, lesson: none }).words += word.count
+    }
+  }
+
+  for (id, lesson) in sequence {
+    for skill in lesson.teaches {
+      if edit needed.get(skill) is some(entry) and entry.lesson is none { entry.lesson = id }
+    }
+  }
+
+  needed.values().sorted_by(entry => -entry.words)
+}
