@@ -1,7 +1,10 @@
 // These tests run the real server on a simulated network, disk and clock.
 import json
 import tasks
+import server/access_test { Customer }
+import server/request_search
 import server/scenarios { Reply, TestClient, anonymous, as_user, day, kill, start, wait }
+import server/two_worlds
 
 fn with_server(scene: fn()) {
   scenarios.run(main, settings: ["HEAD_TUTOR=head", "HEAD_TUTOR_PASSWORD=head password"], scene)
@@ -311,5 +314,62 @@ test "the pieces that are sent join back into the passage" with scenarios {
         .join("")
       == passage
     expect check(ann, "a".repeat(100_001)).status() == 400
+  })
+}
+
+// Makes one student who has had a lesson. The next three tests find each route by themselves.
+fn set_up_student(name: Str) -> Customer {
+  (head, (student, id), spare) = (log_in("head"), enroll(name), log_in(name))
+  add_ship_course(head)
+  _ = head.put("/suffix-rules/drop_e", `{"suffixes":["-ing"]}`)
+  _ = head.put("/students/{id}/lessons/ip", "")
+  _ = student.get("/students/{id}/lessons")
+  _ = check(student, "{name} has a ship", id)
+  Customer {
+    people: [student],
+    leavers: [(spare, spare.new_request("POST", "/logout", ""))],
+    staff: [head],
+    staff_only: [
+      "/words/*", "/patterns/*", "/suffix-rules/*", "/lessons/*", "/members", "/tutors/*",
+      "/students/:student/lessons/:lesson",
+    ],
+  }
+}
+
+test "each route keeps students apart" with scenarios {
+  set_time_limit(5m)
+  access_test.run(with_server, set_up_student)
+}
+
+test "no sequence of requests breaks a rule" (seed: request_search.Seed) with scenarios {
+  request_search.run(with_server, seed, set_up_student)
+}
+
+test "no other student can tell that Ann has had a lesson" with scenarios {
+  two_worlds.run(with_server, worlds => {
+    (tutor, (_, id), bo) = (log_in("head"), enroll("ann"), set_up_student("bo").people[0])
+    _ = worlds.secretly(
+      owner: tutor,
+      outsiders: [bo, anonymous()],
+      () => tutor.put("/students/{id}/lessons/sh", ""),
+    )
+  })
+}
+
+test "a lesson that's recorded as its student leaves isn't left behind" with scenarios {
+  with_server(() => {
+    (tutor, (ann, id)) = (log_in("head"), enroll("ann"))
+    _ = put_lesson(tutor, "e", 1, [drop_e])
+    statuses = simulate(only: [], () => tasks.map_index(2, i => {
+      if i == 0 {
+        ann.delete("/me").status()
+      } else {
+        tutor.put("/students/{id}/lessons/e", "").status()
+      }
+    }))
+
+    expect statuses == [204, 200] or statuses == [204, 404]
+    wait(1m)
+    expect tutor.delete("/students/{id}/lessons/e").status() == 404
   })
 }
