@@ -373,3 +373,37 @@ test "a lesson that's recorded as its student leaves isn't left behind" with sce
     expect tutor.delete("/students/{id}/lessons/e").status() == 404
   })
 }
+
+const sample_patterns: Str = embed "../sample/patterns.json"
+const sample_words: Str = embed "../sample/words.json"
+const sample_lessons = embed "../sample/lessons/"
+
+test "following the advice through the sample course makes a passage readable" with scenarios {
+  with_server(() => {
+    (tutor, (ann, id)) = (log_in("head"), enroll("ann"))
+    expect tutor.post("/patterns", sample_patterns).status() == 200
+    expect tutor.post("/words", sample_words).status() == 200
+    for rule in ["double_consonant", "drop_e", "y_to_i"] {
+      _ = tutor.put("/suffix-rules/{rule}", `{"suffixes":["-ed","-ing"]}`)
+    }
+
+    for (file, body) in sample_lessons {
+      expect tutor.put("/lessons/{file.trim_suffix(".json")}", body.utf8_lossy()).status() == 200
+    }
+
+    passage =
+      "The cats sat on a wet ship. I said my duck was hopping, and cried, “Read, and bake a cake!”"
+    var taken = List<Text>(), reply = check(ann, passage)
+    while reply.json_at("next_lesson") != "null" {
+      promised = reply.int_at("share.readable") + reply.int_at("next_lesson.unlocks")
+      taken.push(reply.text_at("next_lesson.id"))
+      _ = tutor.put("/students/{id}/lessons/{reply.text_at("next_lesson.id")}", "")
+      reply = check(ann, passage)
+      expect reply.int_at("share.readable") == promised
+    }
+
+    expect reply.int_at("share.percent") == 100
+    expect taken.join(" ")
+      == "heart-words first-sounds digraphs silent-e suffixes vowel-y doubling vowel-teams"
+  })
+}
