@@ -81,8 +81,10 @@ fn Search.fill(edit self) {
   end = Place { letter: @letters.size, sound: @symbols.size, awaits_e: false }
   @routes[@index(end)] = Route { unexplained: 0, patterns: 0, move: :unexplained, next: end }
   for letter in reverse 0..@letters.size {
-    for sound in 0..=@symbols.size {
-      for awaits_e in [false, true] {
+    may_await_e = @letters[letter] == 'e' or is_consonants_then_e(@letters[letter..])
+    for awaits_e in [false, true] {
+      if awaits_e and not may_await_e { continue }
+      for sound in 0..=@symbols.size {
         place = Place { letter, sound, awaits_e }
         @routes[@index(place)] = @best_route(place)
       }
@@ -158,6 +160,8 @@ fn Search.parts(self) -> List<Part> {
     }
 
     letters = writing.text_of(@letters[place.letter..next.letter])
+
+    // allow(slow-guard): it reads only this part's few symbols.
     said: Sounds = @symbols[place.sound..next.sound].join(" ")
     pattern = match route.move {
       :use_match(at) => copy @matches[place.letter][at].pattern

@@ -34,7 +34,7 @@ pub fn Course.patterns_for(self, letters: Str) -> List<Pattern> {
 }
 
 pub fn Course.has_pattern(self, pattern: Pattern) -> Bool {
-  @patterns_for(pattern.letters).has(pattern)
+  @patterns.read(pattern.letters, row => row.sounds.has(pattern.sounds)) == true
 }
 
 pub fn Course.suffixes_for(self, rule: SuffixRule) -> List<Text> {

@@ -10,7 +10,7 @@ import /src/state { database }
 pub fn add_routes(edit router: http.Router<Text>) {
   // JSON's escapes can make a passage six times as long.
   router.with(
-    http.Options { max_body: 640_000 },
+    http.Options { max_body: 640_000, slow: :finish },
     group => group.read("POST /students/:student/check", check_passage),
   )
 }

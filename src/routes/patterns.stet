@@ -10,8 +10,12 @@ import ./paging { Listed, Wanted }
 
 pub fn add_routes(edit router: http.Router<Text>) {
   router.read("GET /patterns", list)
-  router.write("POST /patterns", save)
-  router.write("DELETE /patterns/:letters", delete)
+
+  // These may take a pattern away, and the rules then look through every lesson.
+  router.with(http.Options { cpu: 2s }, group => {
+    group.write("POST /patterns", save)
+    group.write("DELETE /patterns/:letters", delete)
+  })
 }
 
 data Entry is Json { letters: Text, sounds: SoundChoices }

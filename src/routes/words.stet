@@ -14,11 +14,12 @@ import ./paging { Listed, Wanted }
 pub fn add_routes(edit router: http.Router<Text>) {
   router.read("GET /words", list)
   router.read("GET /words/:word", show)
-  router.write("DELETE /words/:word", delete)
-  router.with(
-    http.Options { max_body: 1_000_000, cpu: 2s },
-    group => group.write("POST /words", save),
-  )
+
+  // A batch can be large, and after a removal the rules look through every lesson.
+  router.with(http.Options { max_body: 1_000_000, cpu: 2s }, group => {
+    group.write("POST /words", save)
+    group.write("DELETE /words/:word", delete)
+  })
 }
 
 data Entry is Json { spelling: Text, sounds: Pronunciations, may_have_suffix: Bool = true }

@@ -1,0 +1,111 @@
+#!/usr/bin/env python3
+"""Fills the built server to its limits, checks the largest passages, and kills and restarts it."""
+import json
+import os
+import random
+import subprocess
+import time
+import urllib.error
+import urllib.request
+from concurrent.futures import ThreadPoolExecutor
+
+LETTERS = "abcdefghijklmnopqrstuvwxyz"
+PASSAGE_BYTES = 100_000
+HEAD = {"name": "head", "password": "the head's password"}
+rng = random.Random(1)
+
+
+def start():
+    settings = {"HEAD_TUTOR": HEAD["name"], "HEAD_TUTOR_PASSWORD": HEAD["password"]}
+    server = subprocess.Popen([os.environ["PROGRAM"]], env=os.environ | settings, stdout=subprocess.PIPE)
+    assert server.stdout.readline(), "the server didn't start"
+    return server
+
+
+def call(token, method, path, body=None, status=200):
+    headers = {"Content-Type": "application/json"} | ({"Authorization": f"Bearer {token}"} if token else {})
+    data = None if body is None else json.dumps(body, separators=(",", ":")).encode()
+    try:
+        reply = urllib.request.urlopen(urllib.request.Request(os.environ["URL"] + path, data, headers, method=method))
+    except urllib.error.HTTPError as refusal:
+        reply = refusal
+    text = reply.read()
+    assert reply.status == status, (method, path, reply.status, text[:200])
+    return json.loads(text) if text else None
+
+
+def different_words(count, size):
+    found = {}
+    while len(found) < count:
+        found["".join(rng.choices(LETTERS, k=size))] = True
+    return list(found)
+
+
+def fill_course(tutor, words, long_words):
+    """Each letter has 16 sounds, and the longer groups make sounds that no word has."""
+    groups = list(LETTERS) + different_words(676, 2) + different_words(5_000 - 26 - 676, 3)
+    patterns = [{"letters": group, "sounds": [f"{group}{n}" for n in range(16)]} for group in groups]
+    for at in range(0, len(patterns), 250):
+        call(tutor, "POST", "/patterns", {"patterns": patterns[at:at + 250]})
+    call(tutor, "POST", "/patterns", {"patterns": [{"letters": "more", "sounds": ["M"]}]}, status=409)
+
+    def entry(word, ways):
+        return {"spelling": word, "sounds": [" ".join(f"{c}{n}" for c in word) for n in range(ways)]}
+
+    for at in range(0, len(words), 5_000):
+        call(tutor, "POST", "/words", {"words": [entry(word, 1) for word in words[at:at + 5_000]]})
+    for at in range(0, len(long_words), 1_000):
+        call(tutor, "POST", "/words", {"words": [entry(word, 4) for word in long_words[at:at + 1_000]]})
+    call(tutor, "POST", "/words", {"words": [entry("a", 1)]}, status=409)
+
+    # The last lesson is the only one with the sounds that the short words have.
+    unused = [(group, f"{group}{n}") for group in groups for n in range(1, 16)]
+    for number in range(500):
+        skills = [(c, f"{c}0") for c in LETTERS] if number == 499 else rng.sample(unused[26 * 15:], 200)
+        teaches = [{"pattern": {"letters": letters, "sounds": sounds}} for letters, sounds in skills]
+        call(tutor, "PUT", f"/lessons/l{number}", {"title": "A lesson", "position": number, "teaches": teaches})
+
+
+def check(student, name, passage):
+    began = time.monotonic()
+    report = call(student, "POST", "/students/me/check", {"passage": passage})
+    print(f"{name}: {time.monotonic() - began:.2f} s")
+    assert "".join(piece["text"] for piece in report["pieces"]) == passage
+    return report
+
+
+server = start()
+try:
+    tutor = call(None, "POST", "/login", HEAD)["token"]
+    ann = call(None, "POST", "/join", {"name": "ann", "password": "a long password"})
+    long_words = different_words(PASSAGE_BYTES // 49, 48)
+    words = different_words(250_000 - len(long_words), 4)
+    fill_course(tutor, words, long_words)
+    for number in range(499):
+        call(tutor, "PUT", f"/students/{ann['id']}/lessons/l{number}")
+
+    server.kill()
+    server.wait()
+    server = start()
+
+    for path in ["/lessons", f"/students/{ann['id']}/lessons", "/words?limit=500", "/patterns?limit=500"]:
+        assert len(call(tutor, "GET", path)["items"]) >= 499
+    call(tutor, "DELETE", f"/words/{words[-1]}", status=204)
+    call(tutor, "DELETE", "/patterns/a", status=409)
+
+    student, short = ann["token"], " ".join(words[:PASSAGE_BYTES // 5])
+    assert check(student, "short words", short)["next_lesson"]["unlocks"] == PASSAGE_BYTES // 5
+    assert check(student, "long words", " ".join(long_words))["share"]["needs_teaching"] == len(long_words)
+    assert check(student, "one word", "a" * PASSAGE_BYTES)["share"]["unknown"] == 1
+    assert check(student, "accents", "a" + "\u0301\u0323" * (PASSAGE_BYTES // 4 - 1))["share"]["unknown"] == 1
+    assert check(student, "escapes", "\x01" * PASSAGE_BYTES)["share"]["percent"] is None
+
+    call(tutor, "PUT", f"/students/{ann['id']}/lessons/l499")
+    with ThreadPoolExecutor(4) as pool:
+        for report in pool.map(lambda _: check(student, "four at once", short), range(4)):
+            assert report["share"]["percent"] == 100
+
+    server.terminate()
+    assert server.wait(30) == 0, "the server didn't stop cleanly"
+finally:
+    server.kill()
