@@ -45,6 +45,9 @@ spec fn is_judged(word: JudgedWord, course: Course, known: Set<Skill>) -> Bool {
   (word.verdict is :unknown) == (course.words.row(word.spelling) is none)
     and (word.verdict is :readable)
       == verdict.can_read(verdict.look_up(course, word.spelling), known)
+    and every skill: Skill {
+      word.needs.has(skill) == verdict.lacks(verdict.look_up(course, word.spelling), known, skill)
+    }
 }
 
 // The passage's different words in the order that they first come, and how often each does.
