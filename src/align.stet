@@ -45,14 +45,15 @@ fn Search.new(course: Course, letters: [Char], pronunciation: Str) -> Search {
   symbols = sounds.symbols(pronunciation)
   Search {
     letters,
-    matches: List.filled_by(letters.size, at => matches_at(course, letters[at..])),
+    matches: List.filled_by(letters.size, at => matches_at(course, letters[at..], pronunciation)),
     routes: List.filled((letters.size + 1) * (symbols.size + 1) * 2, none),
     symbols,
   }
 }
 
-// Returns the patterns that these letters begin with, longest first.
-fn matches_at(course: Course, letters: [Char]) -> List<Match> {
+// Returns the patterns that these letters begin with, longest first. Most make sounds that the word
+// doesn't have, and leaving those out here keeps the search short.
+fn matches_at(course: Course, letters: [Char], pronunciation: Str) -> List<Match> {
   var found = List<Match>()
   for size in reverse 1..min(letters.size, patterns.max_letters) + 1 {
     start = writing.text_of(letters[..size])
@@ -60,6 +61,7 @@ fn matches_at(course: Course, letters: [Char]) -> List<Match> {
       if has_silent_e and not is_consonants_then_e(letters[size..]) { continue }
       key = if has_silent_e { patterns.with_silent_e(start) } else { copy start }
       for pattern in course.patterns_for(key) {
+        if not pronunciation.contains(pattern.sounds) { continue }
         found.push(Match { pattern, size, symbols: sounds.symbols(pattern.sounds), has_silent_e })
       }
     }
@@ -84,15 +86,28 @@ fn Search.fill(edit self) {
     may_await_e = @letters[letter] == 'e' or is_consonants_then_e(@letters[letter..])
     for awaits_e in [false, true] {
       if awaits_e and not may_await_e { continue }
-      for sound in 0..=@symbols.size {
+      var unexplained: Route? = none
+      for sound in reverse 0..@symbols.size + 1 {
         place = Place { letter, sound, awaits_e }
-        @routes[@index(place)] = @best_route(place)
+        unexplained = @unexplained_route(place, from_next_sound: unexplained)
+        @routes[@index(place)] = @best_route(place, unexplained)
       }
     }
   }
 }
 
-fn Search.best_route(self, place: Place) -> Route? {
+// A letter that no pattern explains may stand for any number of sounds. So it's either silent, or
+// takes this sound along with those that it would take from the next one on.
+fn Search.unexplained_route(self, place: Place, from_next_sound: Route?) -> Route? {
+  next = Place { ..place, letter: place.letter + 1 }
+  silent = @route_by(:unexplained, next, unexplained: 1, patterns: 0)
+  better(silent, from_next_sound.map(route => Route {
+    ..route,
+    unexplained: route.unexplained + 1,
+  }))
+}
+
+fn Search.best_route(self, place: Place, unexplained: Route?) -> Route? {
   Place { letter, sound, awaits_e } = place
   if awaits_e and not writing.is_consonant(@letters[letter]) {
     return @route_by(:silent_e, Place { letter: letter + 1, sound, awaits_e: false }, 0, 0)
@@ -110,13 +125,7 @@ fn Search.best_route(self, place: Place) -> Route? {
     best = better(best, @route_by(:use_match(at), next, unexplained: 0, patterns: 1))
   }
 
-  // A letter that no pattern explains may stand for any number of sounds.
-  for count in 0..=@symbols.size - sound {
-    next = Place { letter: letter + 1, sound: sound + count, awaits_e }
-    best = better(best, @route_by(:unexplained, next, unexplained: 1 + count, patterns: 0))
-  }
-
-  best
+  better(best, unexplained)
 }
 
 fn Search.fits(self, found: Match, place: Place) -> Bool {
