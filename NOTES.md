@@ -29,3 +29,28 @@
 7. Only I and the tutors can see what I've been taught.
 
 ## Other rules
+
+- A word has the same split for every student: the one with the fewest unexplained letters and
+  sounds, then the fewest patterns, then the longer pattern first. So once the course has `st`,
+  "stop" needs it, and s and t aren't enough.
+- Letters that no pattern explains are marked as needing teaching, with the sounds left over for them.
+- A suffix comes off only if the rest is a listed word, and its sounds followed by the suffix's are
+  this word's. So "hopefully" needs `-ly` to be able to say just "IY". A tutor sets
+  `may_have_suffix` to false for a word like "corner".
+- A suffix and a suffix rule are taught separately, and "hopping" needs both. The rule is marked on
+  the letters that it changed, or on the suffix if it dropped an e.
+- A word with several pronunciations is marked by the first that the student can't read yet.
+- Words are runs of letters and digits, with apostrophes between them. Hyphens part words, and soft
+  hyphens don't. Case, curly apostrophes and the way an accent is encoded don't matter. Numbers, and
+  words with a ligature such as "ﬁ", are unknown unless they're listed.
+- Sounds are compared exactly, so "AH0" isn't "AH".
+- A student's record keeps each lesson as it was when it was recorded, even if it's later edited or
+  deleted. Recording it again replaces that copy.
+- A lesson can teach only words and patterns that are in the course, and those can't be removed
+  while it does. Lessons at the same position go by id.
+- A batch of words or patterns is saved whole or not at all, and can't name the same one twice.
+- Deleting an account deletes its record. There's no way to reset a forgotten password.
+- The limits are 100,000 bytes in a passage; 250,000 words, 5,000 to a batch, each of up to 48
+  letters and 4 pronunciations of 48 sounds; 5,000 groups of up to 8 letters, each with 16
+  alternatives; 500 lessons of 200 items; and 1,000 lessons in a record. A body may be 1 MB for
+  words, and 64 KiB for the rest of the course.
