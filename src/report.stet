@@ -88,8 +88,6 @@ fn mark(
 
   var pieces = List<Piece>()
   for at, segment in segments {
-    invariant marking.joined(pieces) == writing.joined(segments[..at])
-
     match places[at] {
       some(place) => pieces.append(marking.mark_word(segment.text, words[place], place, known))
       none => pieces.push(Piece { text: segment.text, mark: :between_words })

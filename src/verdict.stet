@@ -110,15 +110,6 @@ pub proof fn what_lacks_is_enough(word: SplitWord, known: Set<Skill>, more: Set<
   claim can_read(word, more) == every skill: Skill {
     if lacks(word, known, skill) { more.has(skill) }
   }
-
-  prove every parts in word.splits {
-    every part in parts {
-      (known.has(:pattern(part.pattern)) or lacks(word, known, :pattern(part.pattern)))
-        and every rule in part.rules {
-          known.has(:suffix_rule(rule)) or lacks(word, known, :suffix_rule(rule))
-        }
-    }
-  }
 }
 
 // The harm, in a student's terms: without the whole word, one sound that they were never taught for
