@@ -93,7 +93,8 @@ Proved, for every passage and course:
 
 Checked on every call:
 
-- A split has all of its word's letters and sounds in order, and each piece makes its pattern's sounds.
+- A split has all of its word's letters and sounds in order, and each piece has its pattern's sounds
+  and letters. Letters differ only before a suffix, by a rule that the split names.
 - Only a tutor changes the course or a record, apart from a leaving student's being deleted. A
   student is credited with just what the lesson held when it was recorded.
 

@@ -3,6 +3,7 @@ import json { Json }
 import ./align { Part }
 import ./course { Course }
 import ./lessons { Skill }
+import ./patterns { SuffixRule }
 import ./split
 
 pub type Verdict = readable | needs_teaching | unknown
@@ -128,6 +129,25 @@ pub proof fn one_new_sound_is_enough(
   }
 
   claim word.verdict(known) is :needs_teaching
+}
+
+// The harm, for letters: a student who has had no suffix rule is never sent to sound out letters
+// that aren't those of a pattern that they know. The exception is the e of a pattern like a_e.
+pub proof fn no_letters_change_without_a_rule(
+  word: SplitWord,
+  known: Set<Skill>,
+  parts: List<Part>,
+  pronunciation: Text,
+) {
+  require word.splits.has(parts), split.is_faithful(parts, word.spelling, pronunciation)
+  require word.verdict(known) is :readable, not known.has(:whole_word(word.spelling))
+  require every rule: SuffixRule { not known.has(:suffix_rule(rule)) }
+  claim every part in parts {
+    known.has(:pattern(part.pattern))
+      and ((part.letters == part.pattern.letters.trim_prefix("-").trim_suffix("_e")
+          and part.sounds == part.pattern.sounds)
+        or (part.letters == "e" and part.sounds == "" and part.pattern.letters.ends_with("_e")))
+  }
 }
 
 pub proof fn teaching_never_takes_a_word_away(
