@@ -32,7 +32,9 @@
 
 - A word has the same split for every student: the one with the fewest unexplained letters and
   sounds, then the fewest patterns, then the longer pattern first. So once the course has `st`,
-  "stop" needs it, and s and t aren't enough.
+  "stop" needs it, and s and t aren't enough. Any tie that's left is settled from the start of the
+  word: `a_e` before `a`, then the sounds in the tutor's order, and last an unexplained letter, with
+  as few sounds as it can have.
 - Letters that no pattern explains are marked as needing teaching, with the sounds left over for them.
 - A suffix comes off only if the rest is a listed word, and its sounds followed by the suffix's are
   this word's. So "hopefully" needs `-ly` to be able to say just "IY". A tutor sets

@@ -1,3 +1,4 @@
+import random
 import ./samples { course_with, describe }
 
 const english = """
@@ -83,4 +84,125 @@ test "a split agrees with trying every way" (word: Chunks, others: Chunks, left_
   if fewest is some(count) {
     expect parts.size - parts.count(part => part.pattern.letters.ends_with("_e")) / 2 == count
   }
+}
+
+// The model below lists every split of a word, including those that leave letters unexplained, and
+// picks one as NOTES.md says. `rank` settles ties, from the start of the word: lower is better.
+type Kind = explained | silent_e | unexplained
+data Step { part: Part, kind: Kind, rank: List<Int> }
+
+fn all_splits(all: [Pattern], letters: Str, said: [Text], open: Pattern?) -> List<List<Step>> {
+  if letters.is_empty() {
+    return if said.is_empty() and open is none { [[]] } else { [] }
+  }
+
+  first_steps(all, letters, said, open).flat_map(step => {
+    Part { letters: used, sounds: made, pattern, rules: _ } = step.part
+    still_open = match step.kind {
+      :silent_e => none
+      :explained if pattern.letters.ends_with("_e") => some(pattern)
+      else => open
+    }
+
+    all_splits(all, letters[used.size..], said[made.words().count()..], still_open)
+      .map(rest => [step] + rest)
+  })
+}
+
+// `open` is a pattern like a_e whose e is still to come.
+fn first_steps(all: [Pattern], letters: Str, said: [Text], open: Pattern?) -> List<Step> {
+  if open is some(pattern) and letters.starts_with("e") {
+    return [Step { part: Part { letters: "e", sounds: "", pattern }, kind: :silent_e, rank: [] }]
+  }
+
+  var steps = List<Step>()
+  for count in 0..=said.size {
+    made: Sounds = said[..count].join(" ")
+    lacked = Pattern { letters: letters[..1], sounds: made }
+    steps.push(Step {
+      part: Part { letters: letters[..1], sounds: made, pattern: lacked },
+      kind: :unexplained,
+      rank: [0, count],
+    })
+
+    for order, pattern in all {
+      own = pattern.letters.trim_suffix("_e")
+      rest = letters.strip_prefix(own) else continue
+      opens = own != pattern.letters
+      if pattern.sounds != made or (opens and (open is not none or not rest.starts_with("b"))) {
+        continue
+      }
+
+      steps.push(Step {
+        part: Part { letters: own, sounds: made, pattern },
+        kind: :explained,
+        rank: [-own.size, if opens { 0 } else { 1 }, order],
+      })
+    }
+  }
+
+  steps.filter(step => open is none or step.part.letters.bytes.all(it => it == 'b'))
+}
+
+fn best_of_all(all: [Pattern], letters: Str, said: [Text]) -> List<Part> {
+  splits = all_splits(all, letters, said, none)
+  best = splits.min_by(
+    steps => (
+      steps.filter(it => it.kind is :unexplained).sum(it => 1 + it.part.sounds.words().count()),
+      steps.count(it => it.kind is :explained),
+      steps.map(it => it.rank),
+    )
+  ) else panic("any word can be left unexplained")
+
+  var parts = List<Part>()
+  for run in best.chunks_by(step => step.kind) {
+    if run[0].kind is :unexplained {
+      lacked = Pattern {
+        letters: run.map(it => it.part.letters).join(""),
+        sounds: run.map(it => it.part.sounds).filter(it => not it.is_empty()).join(" "),
+      }
+
+      parts.push(Part { letters: lacked.letters, sounds: lacked.sounds, pattern: lacked })
+    } else {
+      parts += run.map(it => it.part)
+    }
+  }
+
+  parts
+}
+
+fn draw(edit rng: random.Rng, choices: Str, fewest: Int, most: Int) -> List<Text> {
+  items = choices.words().list()
+  List.filled_by(fewest + rng.below(most - fewest + 1), _ => copy items[rng.below(items.size)])
+}
+
+test "a split is the best of all, with unexplained letters and ties" (seed: u64) {
+  var rng = random.new(seed)
+  for _ in 0..20 {
+    var all = List<Pattern>()
+    for letters in draw(edit rng, "a b b e ab bb be ea abb bbe a_e a_e e_e b_e ab_e", 0, 14) {
+      all.push_unique(Pattern { letters, sounds: draw(edit rng, "p pq", 0, 2).join(" ") })
+    }
+
+    course = course_with(all.map(it => "{it.letters}={it.sounds.replace(" ", ".")}").join(" "))
+    spelling = draw(edit rng, "a b b e", 1, 6).join("")
+    said = draw(edit rng, "p pq", 1, 3)
+    expect align(course, spelling, said.join(" ")) == best_of_all(all, spelling, said)
+  }
+}
+
+fn split_with(patterns: Str, spelling: Str, pronunciation: Str) -> Text {
+  course = course_with(patterns)
+  describe(course, align(course, spelling, pronunciation))
+}
+
+// Each row is settled by the next of the preferences in NOTES.md.
+test split_with {
+  "x=K x=K.S", "ax", "AE K S"             => "a=AE? x=K.S"
+  "s=S t=T r=R st=S.T", "str", "S T R"    => "st=S.T r=R"
+  "s=S tr=T.R st=S.T r=R", "str", "S T R" => "st=S.T r=R"
+  "a=EY te=T a_e=EY t=T", "ate", "EY T"   => "a=EY(a_e) t=T e=(a_e)"
+  "l= l=L", "ll", "L"                     => "l= l=L"
+  "l=L", "ll", "L"                        => "l=L l=?"
+  "n=N", "ano", "N N"                     => "a=? n=N o=N?"
 }
