@@ -39,6 +39,9 @@
 - A suffix comes off only if the rest is a listed word, and its sounds followed by the suffix's are
   this word's. So "hopefully" needs `-ly` to be able to say just "IY". A tutor sets
   `may_have_suffix` to false for a word like "corner".
+- If a word could be built in several ways, one that needs no rule comes first, then doubling, drop e
+  and y to i, and then the longer suffix. An e is dropped only after a consonant or a u. If that e
+  has a sound of its own, the word is split as if it had no suffix.
 - A suffix and a suffix rule are taught separately, and "hopping" needs both. The rule is marked on
   the letters that it changed, or on the suffix if it dropped an e.
 - A word with several pronunciations is marked by the first that the student can't read yet.

@@ -1,4 +1,5 @@
-import ./course { RuleUse }
+import random
+import ./course { RuleUse, Word }
 import ./samples { add_words, course_with, describe }
 
 fn english() -> Course {
@@ -146,4 +147,124 @@ test "the check wants both ends of a pattern like a_e, with consonants between t
 test "the check wants suffixes at the end of a word" {
   expect passes_check("a=AE er=ER(-er) s=Z(-s)")
   expect not passes_check(each("ing=IH.NG(-ing)", "a=AE s=Z(-s) k=K"))
+}
+
+// The code takes a suffix off a word. This model works the other way: it adds every suffix to every
+// listed word by every rule, and sees which of them give the word.
+const all_rules: List<SuffixRule?> = [none, :double_consonant, :drop_e, :y_to_i]
+
+// Longest first. They overlap, so that a word can often be built in several ways.
+const all_suffixes = "-ted=D -ed=D -ed=I.D -te=T -d=D -e=I -y=I"
+
+fn stem_of(base: Str, rule: SuffixRule?) -> Text? {
+  consonants = "bcdfghjklmnpqrstvwxyz"
+  match (rule, base.bytes) {
+    (none, _) => base
+    (some(:double_consonant), [.., last]) if consonants.has(last) => base + base.last_bytes(1)
+    (some(:drop_e), [.., before, 'e']) if consonants.has(before) or before == 'u' =>
+      base[..base.size - 1]
+    (some(:y_to_i), [.., 'y']) => base[..base.size - 1] + "i"
+    else => none
+  }
+}
+
+fn modeled_split(course: Course, spelling: Str, said: Str) -> List<Part> {
+  whole = align.align(course, spelling, said)
+  if course.words.get(spelling)?.may_have_suffix != true { return whole }
+  for rule in all_rules {
+    for suffix in all_suffixes.words().map(samples.pattern) {
+      if rule is some(used)
+          and course.suffix_rules.read(used.name, it => it.suffixes.has(suffix.letters)) != true {
+        continue
+      }
+
+      for (base, word) in course.words.all().to_list() {
+        stem = stem_of(base, rule) else continue
+        if stem + suffix.letters[1..] != spelling { continue }
+        base_said =
+          word.pronunciations.first_where(it => "{it} {suffix.sounds}" == said) else continue
+        return with_suffix(modeled_split(course, base, base_said), stem, suffix, rule) else whole
+      }
+    }
+  }
+
+  whole
+}
+
+// Returns none if that would drop an e that's heard.
+fn with_suffix(base: [Part], stem: Str, suffix: Pattern, rule: SuffixRule?) -> List<Part>? {
+  (start, last) = (base[..base.size - 1], base[base.size - 1])
+  changed = Part {
+    ..last,
+    letters: stem[start.sum(part => part.letters.size)..],
+    rules: last.rules + SuffixRule.all.filter(it => rule == it and it is not :drop_e),
+  }
+
+  ending = Part {
+    letters: suffix.letters[1..],
+    sounds: suffix.sounds,
+    pattern: suffix,
+    rules: if rule == :drop_e { [:drop_e] } else { [] },
+  }
+
+  if changed.letters.is_empty() and not changed.sounds.is_empty() { return none }
+  (start + [changed, ending]).filter(part => not part.letters.is_empty())
+}
+
+fn one_of(edit rng: random.Rng, choices: Str) -> Text {
+  items = choices.words().list()
+  items[rng.below(items.size)]
+}
+
+// Lists words that are built on each other, many of them nearly by the rules but not quite.
+fn word_family(edit rng: random.Rng) -> Course {
+  var course = course_with("{all_suffixes} a=A a_e=A d=D e=I t=T ty=T.I ue=U y=I de=D")
+  for rule in SuffixRule.all {
+    var suffixes = List<Text>()
+    for _ in 0..8 {
+      suffixes.push_unique(samples.pattern(one_of(edit rng, all_suffixes)).letters)
+    }
+
+    course.suffix_rules.put(rule.name, RuleUse { suffixes })
+  }
+
+  roots =
+    "at=A.T att=A.T ate=A.T ate=A.T.I atte=A.T aty=A.T.I ay=A.I de=D tue=T.U tee=T.I ta=T.A e=I"
+  var listed = List<Pattern>()
+  for turn in 0..24 {
+    var new = samples.pattern(one_of(edit rng, roots))
+    if turn >= 4 {
+      base = listed[rng.below(listed.size)]
+      (start, last) = (base.letters[..base.letters.size - 1], base.letters.last_bytes(1))
+      stem = start + ["{last}", "{last}{last}", "", "i"][rng.below(4)]
+      suffix = samples.pattern(one_of(edit rng, "{all_suffixes} -ed=T"))
+      new = Pattern { letters: stem + suffix.letters[1..], sounds: "{base.sounds} {suffix.sounds}" }
+    }
+
+    others = course.words.read(new.letters, word => copy word.pronunciations.first_items(3)) else []
+    course.words.put(new.letters, Word {
+      pronunciations: others + [new.sounds],
+      may_have_suffix: rng.below(10) > 0,
+    })
+
+    listed.push(new)
+  }
+
+  course
+}
+
+test "taking suffixes off agrees with adding them" (seed: u64) {
+  var rng = random.new(seed)
+  course = word_family(edit rng)
+  for (spelling, word) in course.words.all().to_list() {
+    for said in word.pronunciations {
+      expect split(course, spelling, said) == modeled_split(course, spelling, said)
+    }
+  }
+}
+
+test "a suffix can have the most letters that a pattern can, and leave just one" {
+  var course = course_with("a=A -bcdéfghi=B")
+  add_words(edit course, "a=A abcdéfghi=A.B")
+  expect split_in(course, "abcdéfghi") == "a=A bcdéfghi=B(-bcdéfghi)"
 }
