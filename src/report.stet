@@ -4,7 +4,7 @@ import ./advice { NextLesson, ToTeach }
 import ./course { Course }
 import ./lessons { Skill }
 import ./marking { Piece }
-import ./verdict { JudgedWord, SplitWord }
+import ./verdict { JudgedWord, SplitWord, Verdict }
 import ./writing { Segment }
 
 // `percent` is none if the passage has no words.
@@ -23,14 +23,24 @@ pub Report is Json { writes_null = true }
 
 pub fn assess(course: Course, known: Set<Skill>, passage: Str) -> Report {
   claim marking.joined(result.pieces) == passage.bytes
+  claim counts_all(result.words, spellings_of(writing.segments(passage)))
   claim every word in result.words { is_judged(word, course, known) }
   claim result.share == share_of(result.words)
   claim result.next_lesson == advice.next_lesson(course.sequence(), result.words)
 
+  // The harm: a student is told that they can read it all, and then meets a word that they can't.
+  claim if result.share.percent == 100 {
+    every each in spellings_of(writing.segments(passage)) {
+      if each is some(spelling) { verdict.can_read(verdict.look_up(course, spelling), known) }
+    }
+  }
+
   segments = writing.segments(passage)
-  tally = Tally.of(segments)
+  tally = Tally.of(spellings_of(segments))
   split_words = tally.spellings.map(spelling => verdict.look_up(course, spelling))
   words = List.filled_by(split_words.size, at => split_words[at].judge(tally.counts[at], known))
+  prove words.map(word => word.count) == tally.counts
+
   sequence = course.sequence()
   Report {
     share: share_of(words),
@@ -39,6 +49,23 @@ pub fn assess(course: Course, known: Set<Skill>, passage: Str) -> Report {
     words,
     pieces: mark(segments, tally.places, split_words, known),
   }
+}
+
+// Returns each segment's spelling, or none if it isn't a word.
+fn spellings_of(segments: [Segment]) -> List<Text?> { segments.map(segment => segment.spelling()) }
+
+// Each of the passage's words is listed once, with how often it comes, and nothing else is listed.
+spec fn counts_all(words: [JudgedWord], found: [Text?]) -> Bool {
+  words.sum(word => word.count) == found.count(each => each is not none)
+    and every word in words { 0 < word.count == found.count_of(word.spelling) }
+    and every at, word in words {
+      every earlier in 0..at { words[earlier].spelling != word.spelling }
+    }
+    and every each in found {
+      if each is some(spelling) {
+        any word in words { word.spelling == spelling }
+      }
+    }
 }
 
 spec fn is_judged(word: JudgedWord, course: Course, known: Set<Skill>) -> Bool {
@@ -54,16 +81,36 @@ spec fn is_judged(word: JudgedWord, course: Course, known: Set<Skill>) -> Bool {
 // `places` says which of them each segment is, if it's a word.
 data Tally { spellings: List<Text> = [], counts: List<Size> = [], places: List<Size?> = [] }
 
-fn Tally.of(segments: [Segment]) -> Tally {
+spec fn Tally.is_of(self, found: [Text?]) -> Bool {
+  @counts.size == @spellings.size
+    and @places.size == found.size
+    and @counts.sum() == found.count(each => each is not none)
+    and every at, spelling in @spellings { 0 < @counts[at] == found.count_of(spelling) }
+    and every at, spelling in @spellings {
+      every earlier in 0..at { @spellings[earlier] != spelling }
+    }
+    and every at, each in found {
+      match @places[at] {
+        some(place) => place < @spellings.size and each == @spellings[place]
+        none => each is none
+      }
+    }
+}
+
+fn Tally.of(found: [Text?]) -> Tally {
+  claim result.is_of(found)
+
   var tally = Tally {}, seen = Map<Text, Size>()
-  for segment in segments {
-    if not segment.is_word {
+  for at, each in found {
+    invariant tally.is_of(found[..at])
+    invariant every place, spelling in tally.spellings { seen.get(spelling) == place }
+    invariant every spelling, place in seen { tally.spellings.get(place) == spelling }
+
+    spelling = each else {
       tally.places.push(none)
       continue
     }
 
-    // A word that has no spelling can't be on the list, so it will be unknown.
-    spelling = writing.spelling_of(segment.text) else copy segment.text
     if not seen.has(spelling) {
       seen[spelling] = tally.spellings.size
       tally.spellings.push(spelling)
@@ -97,9 +144,15 @@ fn mark(
   pieces
 }
 
+spec fn count_with(wanted: Verdict, words: [JudgedWord]) -> Int {
+  words.sum(word => if word.verdict == wanted { word.count } else { 0 })
+}
+
 fn share_of(words: [JudgedWord]) -> Share {
   claim result.words == words.sum(word => word.count)
-  claim result.readable == words.sum(word => if word.verdict is :readable { word.count } else { 0 })
+  claim result.readable == count_with(:readable, words)
+  claim result.needs_teaching == count_with(:needs_teaching, words)
+  claim result.unknown == count_with(:unknown, words)
   claim result.readable + result.needs_teaching + result.unknown == result.words
   claim match result.percent {
     some(percent) => percent * result.words <= 100 * result.readable < (percent + 1) * result.words

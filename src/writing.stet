@@ -71,6 +71,15 @@ fn word_size(text: Str) -> Size {
 // A word, or what stands between two words.
 pub data Segment { text: Str, is_word: Bool }
 
+// Returns what to look up on the word list, or none if this isn't a word. A word that has no
+// spelling is left as it's written. It can't be on the list, so it will be unknown.
+pub fn Segment.spelling(self) -> Text? {
+  claim (result is not none) == @is_word
+
+  if not @is_word { return none }
+  spelling_of(@text) else copy @text
+}
+
 pub spec fn joined(segments: [Segment]) -> [u8] { segments.flat_map(segment => segment.text.bytes) }
 
 pub fn segments(passage: Str) -> List<Segment> {
