@@ -19,8 +19,66 @@ pub data Piece is Json {
 
 pub spec fn joined(pieces: [Piece]) -> [u8] { pieces.flat_map(piece => piece.text.bytes) }
 
+// A word that's unknown or was taught whole is one piece. Any other has a piece for each part of
+// the split that's shown.
+pub spec fn marks_word(pieces: [Piece], word: SplitWord, place: Int, known: Set<Skill>) -> Bool {
+  if word.splits.is_empty() { return is_one_piece(pieces, :unknown, place) }
+  if known.has(:whole_word(word.spelling)) { return is_one_piece(pieces, :taught_whole, place) }
+  any at, parts in word.splits {
+    is_shown(word, at, known) and marks_parts(pieces, parts, place, known)
+  }
+}
+
+pub spec fn is_one_piece(pieces: [Piece], mark: Mark, place: Int?) -> Bool {
+  pieces is [piece]
+    and piece.mark == mark
+    and piece.word == place
+    and piece.sounds is none
+    and piece.needs is none
+}
+
+// That's the first split that the student can't read yet, or the first of all if there's none.
+spec fn is_shown(word: SplitWord, shown: Int, known: Set<Skill>) -> Bool {
+  shown == (word.splits.find_where(parts => not is_all_taught(parts, known)) else 0)
+}
+
+spec fn is_all_taught(parts: [Part], known: Set<Skill>) -> Bool {
+  every part in parts { verdict.is_taught(part, known) }
+}
+
+spec fn marks_parts(pieces: [Piece], parts: [Part], place: Int, known: Set<Skill>) -> Bool {
+  pieces.size == parts.size
+    and every at, part in parts { marks_part(pieces[at], part, place, known) }
+}
+
+spec fn marks_part(piece: Piece, part: Part, place: Int, known: Set<Skill>) -> Bool {
+  is_taught = verdict.is_taught(part, known)
+  piece.word == place
+    and piece.sounds == part.sounds
+    and piece.mark == (if is_taught { Mark.taught } else { Mark.needs_teaching })
+    and (piece.needs is none) == is_taught
+    and every skill: Skill {
+      piece.asks_for(skill) == (verdict.takes(part, skill) and not known.has(skill))
+    }
+}
+
+pub spec fn Piece.asks_for(self, skill: Skill) -> Bool {
+  @needs is some(needs) and needs.has(skill)
+}
+
 pub fn mark_word(written: Str, word: SplitWord, place: Int, known: Set<Skill>) -> List<Piece> {
   claim joined(result) == written.bytes
+  claim marks_word(result, word, place, known)
+
+  // The harm: a student can't read a word and no letter of it is marked, or is sent to learn
+  // something that wouldn't help with it.
+  claim verdict.can_read(word, known)
+    == every piece in result { piece.mark is :taught | :taught_whole }
+  claim every piece in result {
+    every skill: Skill {
+      if piece.asks_for(skill) { verdict.lacks(word, known, skill) }
+    }
+  }
 
   if word.splits.is_empty() {
     return [Piece { text: written, mark: :unknown, word: place }]
@@ -39,10 +97,12 @@ pub fn mark_word(written: Str, word: SplitWord, place: Int, known: Set<Skill>) -
 fn mark_parts(written: Str, parts: [Part], place: Int, known: Set<Skill>) -> List<Piece> {
   require not parts.is_empty()
   claim joined(result) == written.bytes
+  claim marks_parts(result, parts, place, known)
 
   var pieces = List<Piece>(), rest = written
-  for part in parts[..parts.size - 1] {
+  for at, part in parts[..parts.size - 1] {
     invariant joined(pieces) + rest.bytes == written.bytes
+    invariant marks_parts(pieces, parts[..at], place, known)
 
     size = writing.letters_size(rest, part.letters.char_count())
     pieces.push(mark_part(rest[..size], part, place, known))
@@ -54,8 +114,7 @@ fn mark_parts(written: Str, parts: [Part], place: Int, known: Set<Skill>) -> Lis
 
 fn mark_part(text: Str, part: Part, place: Int, known: Set<Skill>) -> Piece {
   claim result.text == text
-  claim result.mark
-    == if verdict.is_taught(part, known) { Mark.taught } else { Mark.needs_teaching }
+  claim marks_part(result, part, place, known)
 
   needs = verdict.needs_of(part, known)
   if needs.is_empty() {

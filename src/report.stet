@@ -25,6 +25,7 @@ pub fn assess(course: Course, known: Set<Skill>, passage: Str) -> Report {
   claim marking.joined(result.pieces) == passage.bytes
   claim counts_all(result.words, spellings_of(writing.segments(passage)))
   claim every word in result.words { is_judged(word, course, known) }
+  claim is_marked(result, writing.segments(passage), course, known)
   claim result.share == share_of(result.words)
   claim result.next_lesson == advice.next_lesson(course.sequence(), result.words)
 
@@ -41,13 +42,16 @@ pub fn assess(course: Course, known: Set<Skill>, passage: Str) -> Report {
   words = List.filled_by(split_words.size, at => split_words[at].judge(tally.counts[at], known))
   prove words.map(word => word.count) == tally.counts
 
+  groups = mark(segments, tally.places, split_words, known)
+  prove every at, segment in segments { marks_segment(groups[at], segment, words, course, known) }
+
   sequence = course.sequence()
   Report {
     share: share_of(words),
     next_lesson: advice.next_lesson(sequence, words),
     to_teach: advice.to_teach(sequence, words),
     words,
-    pieces: mark(segments, tally.places, split_words, known),
+    pieces: join(groups),
   }
 }
 
@@ -75,6 +79,34 @@ spec fn is_judged(word: JudgedWord, course: Course, known: Set<Skill>) -> Bool {
     and every skill: Skill {
       word.needs.has(skill) == verdict.lacks(verdict.look_up(course, word.spelling), known, skill)
     }
+}
+
+// The pieces fall into one group for each segment. A word's group points to that word's entry in
+// the report, and is marked by that word's split.
+spec fn is_marked(report: Report, segments: [Segment], course: Course, known: Set<Skill>) -> Bool {
+  any groups: List<List<Piece>> {
+    groups.flat_map(group => group) == report.pieces
+      and groups.size == segments.size
+      and every at, segment in segments {
+        marks_segment(groups[at], segment, report.words, course, known)
+      }
+  }
+}
+
+spec fn marks_segment(
+  group: [Piece],
+  segment: Segment,
+  words: [JudgedWord],
+  course: Course,
+  known: Set<Skill>,
+) -> Bool {
+  marking.joined(group) == segment.text.bytes and match segment.spelling() {
+    some(spelling) => any place, word in words {
+      word.spelling == spelling
+        and marking.marks_word(group, verdict.look_up(course, spelling), place, known)
+    }
+    none => marking.is_one_piece(group, :between_words, none)
+  }
 }
 
 // The passage's different words in the order that they first come, and how often each does.
@@ -125,22 +157,39 @@ fn Tally.of(found: [Text?]) -> Tally {
   tally
 }
 
+// Returns each segment's pieces.
 fn mark(
   segments: [Segment],
   places: [Size?],
   words: [SplitWord],
   known: Set<Skill>,
-) -> List<Piece> {
-  claim marking.joined(result) == writing.joined(segments)
-
-  var pieces = List<Piece>()
-  for at, segment in segments {
-    match places[at] {
-      some(place) => pieces.append(marking.mark_word(segment.text, words[place], place, known))
-      none => pieces.push(Piece { text: segment.text, mark: :between_words })
+) -> List<List<Piece>> {
+  claim marking.joined(result.flat_map(group => group)) == writing.joined(segments)
+  claim result.size == segments.size
+  claim every at, group in result {
+    marking.joined(group) == segments[at].text.bytes and match places[at] {
+      some(place) => place < words.size and marking.marks_word(group, words[place], place, known)
+      none => marking.is_one_piece(group, :between_words, none)
     }
   }
 
+  var groups = List<List<Piece>>()
+  for at, segment in segments {
+    groups.push(match places[at] {
+      some(place) => marking.mark_word(segment.text, words[place], place, known)
+      none => [Piece { text: segment.text, mark: :between_words }]
+    })
+  }
+
+  groups
+}
+
+// This moves the pieces, where `flat_map` would copy them.
+fn join(take groups: List<List<Piece>>) -> List<Piece> {
+  claim result == (old groups).flat_map(group => group)
+
+  var pieces = List<Piece>()
+  for group in take groups { pieces.append(group) }
   pieces
 }
 

@@ -41,7 +41,7 @@ pub spec fn is_taught(part: Part, known: Set<Skill>) -> Bool {
   known.has(:pattern(part.pattern)) and every rule in part.rules { known.has(:suffix_rule(rule)) }
 }
 
-spec fn takes(part: Part, skill: Skill) -> Bool {
+pub spec fn takes(part: Part, skill: Skill) -> Bool {
   match skill {
     :pattern(pattern) => pattern == part.pattern
     :suffix_rule(rule) => part.rules.has(rule)
