@@ -2,6 +2,7 @@
 import json { Json }
 import ./align { Part }
 import ./lessons { Skill }
+import ./split
 import ./verdict { SplitWord }
 import ./writing
 
@@ -49,6 +50,37 @@ spec fn is_all_taught(parts: [Part], known: Set<Skill>) -> Bool {
 spec fn marks_parts(pieces: [Piece], parts: [Part], place: Int, known: Set<Skill>) -> Bool {
   pieces.size == parts.size
     and every at, part in parts { marks_part(pieces[at], part, place, known) }
+    and if lines_up(joined(pieces), parts) { is_cut_by(pieces, parts) }
+}
+
+// Each piece has as many of the written letters as its part has, so no mark slips onto a neighbor.
+spec fn is_cut_by(pieces: [Piece], parts: [Part]) -> Bool {
+  pieces.size == parts.size and every at, part in parts {
+    writing.letter_count(pieces[at].text) == part.letters.char_count()
+  }
+}
+
+spec fn lines_up(written: [u8], parts: [Part]) -> Bool {
+  writing.letter_count(written) == parts.sum(part => part.letters.char_count())
+}
+
+// So the `if` in `marks_parts` leaves out no word that has a spelling.
+pub proof fn a_word_lines_up_with_its_split(
+  written: Str,
+  spelling: Text,
+  parts: [Part],
+  pronunciation: Str,
+) {
+  require writing.spelling_of(written) == spelling,
+    split.is_faithful(parts, spelling, pronunciation)
+  claim lines_up(written, parts)
+
+  joining_keeps_the_count(parts)
+}
+
+proof fn joining_keeps_the_count(parts: [Part]) {
+  claim parts.map(part => part.letters).join("").char_count()
+    == parts.sum(part => part.letters.char_count())
 }
 
 spec fn marks_part(piece: Piece, part: Part, place: Int, known: Set<Skill>) -> Bool {
@@ -102,7 +134,11 @@ fn mark_parts(written: Str, parts: [Part], place: Int, known: Set<Skill>) -> Lis
   var pieces = List<Piece>(), rest = written
   for at, part in parts[..parts.size - 1] {
     invariant joined(pieces) + rest.bytes == written.bytes
-    invariant marks_parts(pieces, parts[..at], place, known)
+    invariant pieces.size == at
+    invariant every done, piece in pieces { marks_part(piece, parts[done], place, known) }
+    invariant if lines_up(written, parts) {
+      is_cut_by(pieces, parts[..at]) and lines_up(rest, parts[at..])
+    }
 
     size = writing.letters_size(rest, part.letters.char_count())
     pieces.push(mark_part(rest[..size], part, place, known))

@@ -26,21 +26,65 @@ fn joins_letter(c: Char) -> Bool {
   unicode.category(c) is :nonspacing_mark | :spacing_mark | :enclosing_mark | :format
 }
 
+// How many letters a reader sees. The first character always begins one.
+pub spec fn letter_count(text: [u8]) -> Int {
+  points = utf8_chars(text)
+  points.count(begins_letter) + if starts_at_letter(text) { 0 } else { 1 }
+}
+
+spec fn starts_at_letter(text: [u8]) -> Bool {
+  points = utf8_chars(text)
+  points.is_empty() or begins_letter(points[0])
+}
+
+spec fn begins_letter(point: Int) -> Bool {
+  0 <= point <= 0x10FFFF and Char.of(u32(point)) is some(c) and not joins_letter(c)
+}
+
 // Returns the size in bytes of the first character and whatever joins it.
 fn letter_size(text: Str) -> Size {
+  claim text.bytes.is_boundary(result) and starts_at_letter(text.bytes[result..])
+  claim letter_count(text.bytes[..result]) == min(1, text.size)
+
   var size = 0
   for c in text.chars {
+    invariant text.bytes.is_boundary(size) and _rest.bytes == text.bytes[size..]
+    invariant letter_count(text.bytes[..size]) == min(1, size)
+
+    prove utf8_chars(text.bytes[size..]).first() == Int(c)
     if size > 0 and not joins_letter(c) { break }
+    prove utf8_chars(text.bytes[size..size + c.utf8_size()]) == [Int(c)]
+    proof utf8_chars_cut(text.bytes[..size + c.utf8_size()], size)
     size += c.utf8_size()
   }
 
   size
 }
 
+proof fn letters_add_up(text: [u8], at: Int) {
+  require is_utf8(text), text.is_boundary(at), at == 0 or starts_at_letter(text[at..])
+  claim letter_count(text) == letter_count(text[..at]) + letter_count(text[at..])
+
+  utf8_chars_cut(text, at)
+}
+
 // Returns the size in bytes of the first `count` letters.
-pub fn letters_size(text: Str, count: Int) -> Size {
+pub fn letters_size(text: Str, count: Size) -> Size {
+  claim text.bytes.is_boundary(result)
+  claim letter_count(text.bytes[..result]) == min(count, letter_count(text))
+  claim letter_count(text.bytes[result..]) == max(0, letter_count(text) - count)
+
   var size = 0
-  for _ in 0..count { size += letter_size(text[size..]) }
+  for done in 0..count {
+    invariant text.bytes.is_boundary(size) and (size == 0 or starts_at_letter(text.bytes[size..]))
+    invariant letter_count(text.bytes[size..]) == max(0, letter_count(text) - done)
+
+    next = letter_size(text[size..])
+    proof letters_add_up(text.bytes[size..], next)
+    size += next
+  }
+
+  proof letters_add_up(text, size)
   size
 }
 
@@ -115,10 +159,16 @@ fn plain_letter(written: Str) -> Char? {
 // Returns the spelling, which has one character for each written letter. Returns none unless the
 // text is one word that the list could hold.
 pub fn spelling_of(written: Str) -> Spelling? {
+  claim if result is some(spelling) { spelling.char_count() == letter_count(written) }
+
   if written.is_empty() or word_size(written) != written.size { return none }
   var spelling = "", rest = written
   for _ in 0..max_letters {
+    invariant spelling.char_count() + letter_count(rest) == letter_count(written)
+    invariant not rest.is_empty()
+
     size = letter_size(rest)
+    proof letters_add_up(rest, size)
     spelling.push_char(try plain_letter(rest[..size]))
     rest = rest[size..]
     if rest.is_empty() { return spelling }
