@@ -9,8 +9,11 @@ pub data NextLesson is Json { id: Text, title: Text, unlocks: Int, words: List<T
 
 pub fn next_lesson(sequence: [(Text, Lesson)], words: [JudgedWord]) -> NextLesson? {
   claim if result is some(next) {
-    next.unlocks > 0
-      and any (id, lesson) in sequence { id == next.id and next.unlocks == gain(lesson, words) }
+    next.unlocks > 0 and any at, (id, lesson) in sequence {
+      id == next.id
+        and describes(next, lesson, words)
+        and every (_, earlier) in sequence[..at] { gain(earlier, words) < next.unlocks }
+    }
   }
 
   claim every (_, lesson) in sequence { gain(lesson, words) <= (result?.unlocks else 0) }
@@ -18,9 +21,13 @@ pub fn next_lesson(sequence: [(Text, Lesson)], words: [JudgedWord]) -> NextLesso
   gains = sequence.map(((_, lesson)) => count_unlocked(lesson, words))
   best = try first_largest(gains)
   (id, lesson) = sequence[best]
-  teaches = Set.of(lesson.teaches)
-  unlocked = words.filter(word => unlocks(teaches, word)).map(word => word.spelling)
-  NextLesson { id, title: lesson.title, unlocks: gains[best], words: unlocked }
+  NextLesson { id, title: lesson.title, unlocks: gains[best], words: list_unlocked(lesson, words) }
+}
+
+pub spec fn describes(next: NextLesson, lesson: Lesson, words: [JudgedWord]) -> Bool {
+  next.title == lesson.title
+    and next.unlocks == gain(lesson, words)
+    and next.words == unlocked_by(lesson, words)
 }
 
 // Returns the place of the first of the largest gains, or none if nothing gains.
@@ -37,7 +44,17 @@ fn first_largest(gains: [Int]) -> Size? {
 }
 
 pub spec fn gain(lesson: Lesson, words: [JudgedWord]) -> Int {
-  words.sum(word => if unlocks(Set.of(lesson.teaches), word) { word.count } else { 0 })
+  words.sum(word => if would_unlock(lesson, word) { word.count } else { 0 })
+}
+
+spec fn unlocked_by(lesson: Lesson, words: [JudgedWord]) -> [Text] {
+  words.filter(word => would_unlock(lesson, word)).map(word => word.spelling)
+}
+
+spec fn would_unlock(lesson: Lesson, word: JudgedWord) -> Bool {
+  word.verdict is :needs_teaching
+    and (lesson.teaches.has(:whole_word(word.spelling))
+      or every skill in word.needs { lesson.teaches.has(skill) })
 }
 
 fn count_unlocked(lesson: Lesson, words: [JudgedWord]) -> Int {
@@ -45,6 +62,13 @@ fn count_unlocked(lesson: Lesson, words: [JudgedWord]) -> Int {
 
   teaches = Set.of(lesson.teaches)
   words.sum(word => if unlocks(teaches, word) { word.count } else { 0 })
+}
+
+fn list_unlocked(lesson: Lesson, words: [JudgedWord]) -> List<Text> {
+  claim result == unlocked_by(lesson, words)
+
+  teaches = Set.of(lesson.teaches)
+  words.filter(word => unlocks(teaches, word)).map(word => word.spelling)
 }
 
 fn unlocks(teaches: Set<Skill>, word: JudgedWord) -> Bool {
@@ -56,18 +80,47 @@ fn unlocks(teaches: Set<Skill>, word: JudgedWord) -> Bool {
 // This also shows that no word is left out of a lesson's count.
 pub proof fn a_lesson_unlocks_what_it_promises(
   word: SplitWord,
-  count: Size,
+  judged: JudgedWord,
   known: Set<Skill>,
-  teaches: Set<Skill>,
+  lesson: Lesson,
   after: Set<Skill>,
 ) {
-  require every skill: Skill { after.has(skill) == (known.has(skill) or teaches.has(skill)) }
-  claim unlocks(teaches, word.judge(count, known))
+  require every skill: Skill {
+    after.has(skill) == (known.has(skill) or lesson.teaches.has(skill))
+  }
+
+  require judged.is_true_of(word, known)
+  claim would_unlock(lesson, judged)
     == (not verdict.can_read(word, known) and verdict.can_read(word, after))
 
   if word.splits.size > 0 and not after.has(:whole_word(word.spelling)) {
     verdict.what_lacks_is_enough(word, known, after)
   }
+}
+
+// So the words that are listed with the next lesson are just those that it makes readable.
+pub proof fn the_listed_words_are_the_new_ones(
+  next: NextLesson,
+  lesson: Lesson,
+  words: [JudgedWord],
+  at: Size,
+  word: SplitWord,
+  known: Set<Skill>,
+  after: Set<Skill>,
+) {
+  require describes(next, lesson, words), at < words.size, words[at].is_true_of(word, known)
+  require every other in 0..words.size {
+    if other != at { words[other].spelling != word.spelling }
+  }
+
+  require every skill: Skill {
+    after.has(skill) == (known.has(skill) or lesson.teaches.has(skill))
+  }
+
+  claim next.words.has(word.spelling)
+    == (not verdict.can_read(word, known) and verdict.can_read(word, after))
+
+  a_lesson_unlocks_what_it_promises(word, words[at], known, lesson, after)
 }
 
 // A pattern or a rule that the passage needs. `words` is how many of its words do, counting

@@ -52,5 +52,8 @@ pub fn Course.has_skill(self, skill: Skill) -> Bool {
 
 // Returns the lessons and their ids in teaching order. Those at the same position go by id.
 pub fn Course.sequence(self) -> List<(Text, Lesson)> {
+  claim is_permutation(result, @lessons.entries())
+  claim every at in 1..result.size { result[at - 1].1.position <= result[at].1.position }
+
   @lessons.all().to_list().sorted_by(((_, lesson)) => lesson.position)
 }

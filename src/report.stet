@@ -74,11 +74,7 @@ spec fn counts_all(words: [JudgedWord], found: [Text?]) -> Bool {
 
 spec fn is_judged(word: JudgedWord, course: Course, known: Set<Skill>) -> Bool {
   (word.verdict is :unknown) == (course.words.row(word.spelling) is none)
-    and (word.verdict is :readable)
-      == verdict.can_read(verdict.look_up(course, word.spelling), known)
-    and every skill: Skill {
-      word.needs.has(skill) == verdict.lacks(verdict.look_up(course, word.spelling), known, skill)
-    }
+    and word.is_true_of(verdict.look_up(course, word.spelling), known)
 }
 
 // The pieces fall into one group for each segment. A word's group points to that word's entry in

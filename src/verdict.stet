@@ -89,9 +89,16 @@ pub fn SplitWord.verdict(self, known: Set<Skill>) -> Verdict {
 // One of a passage's different words. `count` is how many times it comes.
 pub data JudgedWord is Json { spelling: Text, count: Size, verdict: Verdict, needs: List<Skill> }
 
+pub spec fn JudgedWord.is_true_of(self, word: SplitWord, known: Set<Skill>) -> Bool {
+  @spelling == word.spelling
+    and (@verdict is :unknown) == word.splits.is_empty()
+    and (@verdict is :readable) == can_read(word, known)
+    and every skill: Skill { @needs.has(skill) == lacks(word, known, skill) }
+}
+
 pub fn SplitWord.judge(self, count: Size, known: Set<Skill>) -> JudgedWord {
   claim result.spelling == @spelling and result.count == count and result.verdict == @verdict(known)
-  claim every skill: Skill { result.needs.has(skill) == lacks(self, known, skill) }
+  claim result.is_true_of(self, known)
 
   JudgedWord {
     spelling: @spelling,
