@@ -130,18 +130,81 @@ pub ToTeach is Json { writes_null = true }
 
 // Those that the most words need come first.
 pub fn to_teach(sequence: [(Text, Lesson)], words: [JudgedWord]) -> List<ToTeach> {
-  var needed = Map<Skill, ToTeach>()
-  for word in words {
-    for skill in word.needs {
-      needed.get_or_insert(skill, ToTeach { skill, words: 0, lesson: none }).words += word.count
+  claim every entry in result {
+    entry.words == demand(entry.skill, words)
+      and entry.lesson == first_to_teach(entry.skill, sequence)
+  }
+
+  claim every skill: Skill {
+    result.any(entry => entry.skill == skill) == is_needed(skill, words)
+  }
+
+  claim every at in 1..result.size { result[at - 1].words >= result[at].words }
+
+  needed = count_needs(words)
+  first = first_lessons(sequence, needed)
+  entries = needed.map((skill, count) => ToTeach { skill, words: count, lesson: first.get(skill) })
+  entries.sorted_by(entry => -entry.words)
+}
+
+spec fn is_needed(skill: Skill, words: [JudgedWord]) -> Bool {
+  any word in words { word.needs.has(skill) }
+}
+
+spec fn demand(skill: Skill, words: [JudgedWord]) -> Int {
+  words.sum(word => word.needs.count_of(skill) * word.count)
+}
+
+spec fn first_to_teach(skill: Skill, sequence: [(Text, Lesson)]) -> Text? {
+  at = try sequence.find_where(((_, lesson)) => lesson.teaches.has(skill))
+  sequence[at].0
+}
+
+fn count_needs(words: [JudgedWord]) -> Map<Skill, Int> {
+  claim every skill: Skill {
+    result.has(skill) == is_needed(skill, words)
+      and (result.get(skill) else 0) == demand(skill, words)
+  }
+
+  var needed = Map<Skill, Int>()
+  for at, word in words {
+    invariant every each: Skill { needed.has(each) == is_needed(each, words[..at]) }
+    invariant every each: Skill { (needed.get(each) else 0) == demand(each, words[..at]) }
+
+    for done, skill in word.needs {
+      invariant every each: Skill {
+        needed.has(each) == (is_needed(each, words[..at]) or word.needs[..done].has(each))
+      }
+
+      invariant every each: Skill {
+        (needed.get(each) else 0)
+          == demand(each, words[..at]) + word.needs[..done].count_of(each) * word.count
+      }
+
+      needed.get_or_insert(skill, 0) += word.count
     }
   }
 
-  for (id, lesson) in sequence {
-    for skill in lesson.teaches {
-      if edit needed.get(skill) is some(entry) and entry.lesson is none { entry.lesson = id }
+  needed
+}
+
+fn first_lessons(sequence: [(Text, Lesson)], needed: Map<Skill, Int>) -> Map<Skill, Text> {
+  claim every skill, _ in needed { result.get(skill) == first_to_teach(skill, sequence) }
+
+  var first = Map<Skill, Text>()
+  for at, (id, lesson) in sequence {
+    invariant every each, _ in needed { first.get(each) == first_to_teach(each, sequence[..at]) }
+
+    for done, skill in lesson.teaches {
+      invariant every each, _ in needed {
+        first.get(each)
+          == (first_to_teach(each, sequence[..at])
+            else if lesson.teaches[..done].has(each) { some(id) } else { none })
+      }
+
+      if needed.has(skill) and not first.has(skill) { first[skill] = id }
     }
   }
 
-  needed.values().sorted_by(entry => -entry.words)
+  first
 }

@@ -28,6 +28,7 @@ pub fn assess(course: Course, known: Set<Skill>, passage: Str) -> Report {
   claim is_marked(result, writing.segments(passage), course, known)
   claim result.share == share_of(result.words)
   claim result.next_lesson == advice.next_lesson(course.sequence(), result.words)
+  claim result.to_teach == advice.to_teach(course.sequence(), result.words)
 
   // The harm: a student is told that they can read it all, and then meets a word that they can't.
   claim if result.share.percent == 100 {

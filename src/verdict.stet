@@ -93,7 +93,9 @@ pub spec fn JudgedWord.is_true_of(self, word: SplitWord, known: Set<Skill>) -> B
   @spelling == word.spelling
     and (@verdict is :unknown) == word.splits.is_empty()
     and (@verdict is :readable) == can_read(word, known)
-    and every skill: Skill { @needs.has(skill) == lacks(word, known, skill) }
+    and every skill: Skill {
+      @needs.has(skill) == lacks(word, known, skill) and @needs.count_of(skill) <= 1
+    }
 }
 
 pub fn SplitWord.judge(self, count: Size, known: Set<Skill>) -> JudgedWord {
