@@ -2,7 +2,7 @@
 import error
 import server/http { SignedIn }
 import server/private_rows { Reader }
-import ./lessons { TaughtLesson }
+import ./lessons { Skill, TaughtLesson }
 import ./state { State, tutor_role }
 
 // The right to see one student's record.
@@ -12,6 +12,11 @@ pub check Student { reader: Reader }
 pub fn student_for(caller: SignedIn<Text>, named: Str) -> Student {
   claim if succeeds {
     result.reader.owner == caller.id or caller.role >= tutor_role
+  }
+
+  claim succeeds == (named == "me" or named == caller.id or caller.role >= tutor_role)
+  claim if succeeds {
+    result.id() == if named == "me" { caller.id } else { named }
   }
 
   id = id_for(caller.id, named)
@@ -25,9 +30,30 @@ pub fn id_for(caller_id: Str, named: Str) -> Text {
 
 pub fn Student.id(self) -> Str { @reader.owner }
 
+// What this student's record holds for that lesson. It depends on nobody else's rows.
+spec fn Student.recorded(self, state: State, lesson: Text) -> TaughtLesson? {
+  (try state.taught.row((@reader.owner, lesson))).read(@reader)
+}
+
 // Returns the lessons that the student has had, each with its id.
 pub fn Student.lessons_taught(self, state: State) -> List<(Text, TaughtLesson)> {
+  claim every (id, lesson) in result { @recorded(state, id) == lesson }
+  claim every id: Text {
+    if @recorded(state, id) is some(lesson) { result.has((id, lesson)) }
+  }
+
   state.taught.all().under(@id()).to_list().map((((_, id), stored)) => {
     (id, stored.read(@reader) else panic("a row is kept under its owner's id"))
   })
+}
+
+// Returns all that the student has been taught.
+pub fn Student.skills(self, state: State) -> Set<Skill> {
+  claim every skill: Skill {
+    result.has(skill) == any id: Text {
+      @recorded(state, id) is some(lesson) and lesson.skills.has(skill)
+    }
+  }
+
+  Set.of(@lessons_taught(state).flat_map(((_, lesson)) => lesson.skills))
 }

@@ -3,9 +3,9 @@ import error
 import json { Json }
 import server/http { Request, SignedIn }
 import server/verbs { Verbs }
-import /src/access
+import /src/access { Student }
 import /src/report { Report }
-import /src/state { database }
+import /src/state { database, State }
 
 pub fn add_routes(edit router: http.Router<Text>) {
   // JSON's escapes can make a passage six times as long.
@@ -24,10 +24,21 @@ fn check_passage(
   student: Str,
   submitted: Submitted,
 ) -> Report {
+  claim before report_for(whose, _, passage) {
+    whose.id() == access.id_for(caller.id, student) and passage == submitted.passage
+  }
+
+  claim if succeeds {
+    any report_for returned sent { sent == result }
+  }
+
   allowed = access.student_for(caller, student)
   _ = error.found(database.members().get(allowed.id()))
-  database.read(request, state => {
-    known = Set.of(allowed.lessons_taught(state).flat_map(((_, lesson)) => lesson.skills))
-    report.assess(state.course, known, submitted.passage)
-  })
+  database.read(request, state => report_for(allowed, state, submitted.passage))
+}
+
+fn report_for(student: Student, state: State, passage: Str) -> Report {
+  claim result == report.assess(state.course, student.skills(state), passage)
+
+  report.assess(state.course, student.skills(state), passage)
 }
