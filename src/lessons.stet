@@ -22,5 +22,8 @@ pub data Lesson { title: Title, position: Position, teaches: Skills }
 pub data TaughtLesson { title: Text, skills: List<Skill>, at: Moment }
 
 pub fn Lesson.taught_at(self, at: Moment) -> TaughtLesson {
+  // `State.rules` calls this too, so it wouldn't notice a slip here.
+  claim result.skills == @teaches
+
   TaughtLesson { title: @title, skills: @teaches, at }
 }

@@ -37,7 +37,8 @@ pub State is saved_state.Stored {
       and patterns.all_changes(before.course.patterns, (_, _, _) => is_tutor)
       and suffix_rules.all_changes(before.course.suffix_rules, (_, _, _) => is_tutor)
       and lessons.all_changes(before.course.lessons, (_, _, _) => is_tutor)
-    tx.guard_rule("only a tutor changes the course", by_tutor)
+    kept_by_tutor = tx.keeps_rule("only a tutor changes the course", by_tutor)
+    proved require kept_by_tutor
 
     tx.guard_rule(
       "the word list has a limit",
@@ -68,14 +69,18 @@ pub State is saved_state.Stored {
       is_tutor or (new is none and student == tx.user_id)
     })
 
-    tx.guard_rule("only a tutor changes what a student has been taught", recorded_by_tutor)
+    kept_recorded_by_tutor =
+      tx.keeps_rule("only a tutor changes what a student has been taught", recorded_by_tutor)
+    proved require kept_recorded_by_tutor
 
     as_taught = taught.all_changes(before.taught, ((student, id), _, new) => {
       new is none
         or (lessons.get(id) is some(lesson) and new == Private(student, lesson.taught_at(tx.now)))
     })
 
-    tx.guard_rule("a student is credited with just what the lesson teaches", as_taught)
+    kept_as_taught =
+      tx.keeps_rule("a student is credited with just what the lesson teaches", as_taught)
+    proved require kept_as_taught
 
     // Rows outlast their lessons, so the limit on lessons doesn't bound them.
     within_limit = taught.all_changes(
