@@ -1,7 +1,7 @@
 // Who may see what a student has been taught. Handlers look inside those rows only through here.
 import error
 import server/http { SignedIn }
-import server/private_rows { Reader }
+import server/private_rows { Private, Reader }
 import ./lessons { Skill, TaughtLesson }
 import ./state { State, tutor_role }
 
@@ -56,4 +56,59 @@ pub fn Student.skills(self, state: State) -> Set<Skill> {
   }
 
   Set.of(@lessons_taught(state).flat_map(((_, lesson)) => lesson.skills))
+}
+
+// All that a caller can learn by asking for a record.
+type Outcome =
+  | opened(lessons: List<(Text, TaughtLesson)>, skills: Set<Skill>)
+  | refused(error.Error)
+
+inline fn outcome_of(state: State, caller: SignedIn<Text>, named: Str) -> Outcome {
+  student = student_for(caller, named) catch refusal { return :refused(refusal) }
+  :opened(student.lessons_taught(state), student.skills(state))
+}
+
+// Nothing calls this. It proves that adding, changing or removing a lesson in someone else's record
+// makes no difference to a student, whichever record they ask for.
+pub fn other_records_stay_hidden(
+  edit state: State,
+  caller: SignedIn<Text>,
+  named: Str,
+  key: (Text, Text),
+  row: Private<TaughtLesson>?,
+) -> ProofOnly<Bool> fails nothing {
+  claim result
+
+  if key.0 == caller.id or caller.role >= tutor_role { return proof_only(true) }
+  before = outcome_of(state, caller, named)
+  if row is some(new) { state.taught.put(key, new) } else { state.taught.remove(key) }
+  prove every id: Text {
+    identical(state.taught.row((caller.id, id)), (old state).taught.row((caller.id, id)))
+  }
+
+  after = outcome_of(state, caller, named)
+  prove (before is :refused(_)) == (after is :refused(_))
+  prove if before is :refused(_) { identical(before, after) }
+  prove if (before, after) is (:opened(a, _), :opened(b, _)) {
+    every each in a { b.has(each) }
+  }
+
+  prove if (before, after) is (:opened(a, _), :opened(b, _)) {
+    every each in b { a.has(each) }
+  }
+
+  prove if (before, after) is (:opened(_, a), :opened(_, b)) {
+    every each: Skill { a.has(each) == b.has(each) }
+  }
+
+  proof_only(tells_the_same(before, after))
+}
+
+// A proof can't compare the order of two walks, so that's left out.
+spec fn tells_the_same(first: Outcome, second: Outcome) -> Bool {
+  (:opened(lessons, skills), :opened(other_lessons, other_skills)) =
+    (first, second) else return identical(first, second)
+  every each in lessons { other_lessons.has(each) }
+    and every each in other_lessons { lessons.has(each) }
+    and every skill: Skill { skills.has(skill) == other_skills.has(skill) }
 }
