@@ -61,3 +61,55 @@ test "the pieces agree with the words, whatever the passage" (scraps: List<Scrap
     expect (word.verdict is :unknown) == marks.has(:unknown)
   }
 }
+
+// The claims take `writing`'s word for what a word is. So this test builds a passage from words
+// and gaps, and knows without asking it what should be found.
+table Letter | written: Str | plain: Str {
+  small      | "c"          | "c"
+  capital    | "C"          | "c"
+  digit      | "2"          | "2"
+  accented   | "É"          | "é"
+  combined   | "e\u{301}"   | "é"
+  hyphenated | "c\u{AD}"    | "c"
+  greek      | "Ω"          | "ω"
+}
+
+table Gap         | written: Str {
+  space           | " "
+  hyphen          | "-"
+  line            | ".\r\n"
+  quotes          | "’ '"
+  two_apostrophes | "''"
+  zero_width      | "\u{200B}"
+  stray_accent    | " \u{301}"
+  emoji           | "👩‍👧"
+}
+
+type FewLetters = List<Letter> where 1 <= it.size <= 2
+data Written { letters: FewLetters, is_possessive: Bool, then: Gap }
+
+test "the report finds the words that a passage was built from" (
+  opening: Gap?,
+  built: List<Written>,
+) {
+  var course = course_with("c=X 2=X é=X ω=X '=X s=X")
+  var pieces = List<Text>(), spellings = List<Text>()
+  if opening is some(gap) { pieces.push(gap.written) }
+  for word in built {
+    spelling = word.letters.map(it => it.plain).join("")
+      + if word.is_possessive { "'s" } else { "" }
+    if not course.words.has(spelling) {
+      add_words(edit course, "{spelling}=X" + ".X".repeat(spelling.char_count() - 1))
+    }
+
+    spellings.push(spelling)
+    for letter in word.letters { pieces.push(letter.written) }
+    if word.is_possessive { pieces += ["’", "S"] }
+    pieces.push(word.then.written)
+  }
+
+  report = assess(course, skills(""), pieces.join(""))
+  expect report.pieces.map(piece => piece.text) == pieces
+  expect report.words.map(word => (word.spelling, Int(word.count)))
+    == Set.of(spellings).map(spelling => (spelling, spellings.count(it => it == spelling)))
+}
