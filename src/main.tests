@@ -303,6 +303,83 @@ test "a word becomes readable when its last pattern is taught, and only for that
   })
 }
 
+test "a token that has logged out no longer opens the record" with scenarios {
+  with_server(() => {
+    (ann, id) = enroll("ann")
+    expect ann.get("/students/{id}/lessons").status() == 200 and check(ann, "", id).status() == 200
+    _ = ann.post("/logout", "")
+    expect ann.get("/students/{id}/lessons").status() == 401 and check(ann, "", id).status() == 401
+  })
+}
+
+type Pupil = ann | bo
+type Topic = first | second
+type HeartWord = said | the | was
+
+type Action =
+  | write(Topic, List<HeartWord>)
+  | delete(Topic)
+  | record(Pupil, Topic)
+  | take_back(Pupil, Topic)
+  | crash
+
+type Actions = List<Action> where it.size <= 12
+
+test "what each student can read follows a plain copy of their record" (actions: Actions)
+    with scenarios {
+  with_server(() => {
+    tutor = log_in("head")
+    students = Pupil.all.map(pupil => enroll(pupil.name))
+    for word in HeartWord.all {
+      _ = tutor.post("/words", `{"words":[{"spelling":"` + word.name + `","sounds":["X"]}]}`)
+    }
+
+    var lessons = Map<Topic, List<HeartWord>>(), records = Map<(Pupil, Topic), List<HeartWord>>()
+    opening: List<Action> = [
+      :write(:first, [:said]),
+      :write(:second, [:said, :the]),
+      :record(:ann, :first),
+    ]
+    for action in opening + actions {
+      match action {
+        :write(topic, words) => {
+          teaches =
+            HeartWord.all.filter(it => words.has(it)).map(it => `{"whole_word":"` + it.name + `"}`)
+          expect put_lesson(tutor, topic.name, 1, [teaches.join(",")]).status() == 200
+          lessons[topic] = words
+        }
+        :delete(topic) => {
+          status = if lessons.swap_remove(topic) is none { 404 } else { 204 }
+          expect tutor.delete("/lessons/{topic.name}").status() == status
+        }
+        :record(pupil, topic) => {
+          reply = tutor.put("/students/{students[Int(pupil)].1}/lessons/{topic.name}", "")
+          expect reply.status() == if lessons.has(topic) { 200 } else { 404 }
+          if lessons.get(topic) is some(words) { records[(pupil, topic)] = words }
+        }
+        :take_back(pupil, topic) => {
+          status = if records.swap_remove((pupil, topic)) is none { 404 } else { 204 }
+          expect tutor.delete("/students/{students[Int(pupil)].1}/lessons/{topic.name}").status()
+            == status
+        }
+        :crash => {
+          kill()
+          start([])
+        }
+      }
+
+      for pupil in Pupil.all {
+        reply = check(students[Int(pupil)].0, "said the was")
+        for at, word in HeartWord.all {
+          was_taught = records.any((key, words) => key.0 == pupil and words.has(word))
+          expect reply.text_at("words.{at}.verdict")
+            == if was_taught { "readable" } else { "needs_teaching" }
+        }
+      }
+    }
+  })
+}
+
 test "the pieces that are sent join back into the passage" with scenarios {
   with_server(() => {
     add_ship_course(log_in("head"))
