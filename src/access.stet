@@ -82,25 +82,7 @@ pub fn other_records_stay_hidden(
   if key.0 == caller.id or caller.role >= tutor_role { return proof_only(true) }
   before = outcome_of(state, caller, named)
   if row is some(new) { state.taught.put(key, new) } else { state.taught.remove(key) }
-  prove every id: Text {
-    identical(state.taught.row((caller.id, id)), (old state).taught.row((caller.id, id)))
-  }
-
   after = outcome_of(state, caller, named)
-  prove (before is :refused(_)) == (after is :refused(_))
-  prove if before is :refused(_) { identical(before, after) }
-  prove if (before, after) is (:opened(a, _), :opened(b, _)) {
-    every each in a { b.has(each) }
-  }
-
-  prove if (before, after) is (:opened(a, _), :opened(b, _)) {
-    every each in b { a.has(each) }
-  }
-
-  prove if (before, after) is (:opened(_, a), :opened(_, b)) {
-    every each: Skill { a.has(each) == b.has(each) }
-  }
-
   proof_only(tells_the_same(before, after))
 }
 

@@ -193,8 +193,6 @@ fn first_lessons(sequence: [(Text, Lesson)], needed: Map<Skill, Int>) -> Map<Ski
 
   var first = Map<Skill, Text>()
   for at, (id, lesson) in sequence {
-    invariant every each, _ in needed { first.get(each) == first_to_teach(each, sequence[..at]) }
-
     for done, skill in lesson.teaches {
       invariant every each, _ in needed {
         first.get(each)

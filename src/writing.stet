@@ -84,7 +84,6 @@ pub fn letters_size(text: Str, count: Size) -> Size {
     size += next
   }
 
-  proof letters_add_up(text, size)
   size
 }
 
