@@ -105,6 +105,15 @@ try:
         for report in pool.map(lambda _: check(student, "four at once", short), range(4)):
             assert report["share"]["percent"] == 100
 
+    # A check that shared its core used to get 500 if it took about as long as the CPU limit. Which
+    # length takes that long depends on the machine and the build, so this tries many.
+    def readable_of(count):
+        return call(student, "POST", "/students/me/check", {"passage": " ".join(words[:count])})["share"]["readable"]
+
+    counts = [int(PASSAGE_BYTES // 5 * 0.96**step) for step in range(64)]
+    with ThreadPoolExecutor(8) as pool:
+        assert list(pool.map(readable_of, counts)) == counts
+
     server.terminate()
     assert server.wait(30) == 0, "the server didn't stop cleanly"
 finally:

@@ -8,9 +8,10 @@ import /src/report { Report }
 import /src/state { database, State }
 
 pub fn add_routes(edit router: http.Router<Text>) {
-  // JSON's escapes can make a passage six times as long.
+  // JSON's escapes can make a passage six times as long. With a `time_limit`, the CPU limit is on
+  // each turn that a check takes, and not on its total, so long checks can share a core.
   router.with(
-    http.Options { max_body: 640_000, slow: :finish },
+    http.Options { max_body: 640_000, slow: :finish, time_limit: 30s },
     group => group.read("POST /students/:student/check", check_passage),
   )
 }
