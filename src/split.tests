@@ -55,6 +55,12 @@ test "a suffix needs its base on the list, and a rule that covers it" {
   expect split_english("hopper") == "h=HH o=AA p=P p=? er=ER"
 }
 
+test "an e is dropped after a u too" {
+  var course = english()
+  add_words(edit course, "sue=S.UW suing=S.UW.IH.NG")
+  expect split_in(course, "suing") == "s=S u=UW(ue)? ing=IH.NG(-ing)+drop_e"
+}
+
 test "a tutor can say that a word has no suffix" {
   var course = english()
   expect split_in(course, "corner") == "c=K or=AO.R n=N er=ER(-er)"

@@ -33,3 +33,9 @@ test words_in {
   "cat\u{AD}nap cat\u{200B}nap"  => "cat\u{AD}nap|cat|nap"
   "\u{FEFF}hi🙂there\u{A0}it''s" => "hi|there|it|s"
 }
+
+// The search for a split and the check of it both rely on this.
+test "the consonants are the plain small letters other than a, e, i, o and u" {
+  expect text_of("abcdefghijklmnopqrstuvwxyzé'2".char_list().filter(is_consonant))
+    == "bcdfghjklmnpqrstvwxyz"
+}
