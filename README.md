@@ -78,30 +78,51 @@ notation: `["R IY D", "R EH D"]`. In a pattern, `""` is silent. A pattern's lett
 
 ## What's proved, and what's only tested
 
-Proved, for every passage and course:
+Proved, for every passage and course. These start from the words that were found in the passage and
+the split that was chosen for each:
 
-- The report's pieces join back into exactly the passage. Writing them as JSON is only tested.
-- Given how a word is split and what the student knows, it's called readable exactly when it's
-  listed and was taught whole, or had all its patterns and suffix rules taught with those sounds.
-  Its `needs` are exactly the ones that weren't.
+- The pieces join back into exactly the passage.
+- A word is called readable exactly when it's listed and was taught whole, or had all its patterns
+  and suffix rules taught with those sounds. Its `needs` are exactly the ones that weren't.
 - A word is called unknown exactly when its spelling isn't on the list.
-- The share is the readable part of the counted words, rounded down, so it's 100% only if all of
-  them are readable.
-- No lesson unlocks more words than the suggested one, and one is suggested if any unlocks a word.
-  A word counts as unlocked exactly when that lesson would make it readable.
-- A student's record can only be opened for that student or a tutor. That trusts sign-in.
+- A word that's unknown or was taught whole is one piece. Any other is cut at the letters where its
+  split is, and each piece has that part's sounds, and is marked with just what's untaught in it. So
+  every word that can't be read has a marked piece. Each piece's `word` points to its own word.
+- `words` has each of the passage's words once, with how often it comes, and no others.
+- The share counts each word under its own verdict. Its percent is rounded down, so it's 100 only if
+  every word is readable.
+- No lesson in the course unlocks more words than the suggested one, none at an earlier position
+  unlocks as many, and one is suggested if any unlocks a word. Its `words` are exactly those that it
+  would make readable.
+- `to_teach` has just what the words need, most needed first, each with its count and first lesson.
+
+Proved about the stored data. These trust sign-in and the store's library:
+
+- A check is of the passage that was sent, against exactly what the named student's record holds.
+- A record can be opened for its student or a tutor, and for nobody else. Other students' records make
+  no difference to which lessons a student finds in one, or to how they're refused. That covers
+  src/access.stet, and not the rest of a reply, its order or its timing.
+- On every route, only a tutor changes the course or a record, apart from a leaving student's being
+  deleted. A student is credited with just what the lesson held when it was recorded.
+
+The proofs are about the answers that are given, and don't say that a request can't panic or run out
+of time.
 
 Checked on every call:
 
 - A split has all of its word's letters and sounds in order, and each piece has its pattern's sounds
-  and letters. Letters differ only before a suffix, by a rule that the split names.
-- Only a tutor changes the course or a record, apart from a leaving student's being deleted. A
-  student is credited with just what the lesson held when it was recorded.
+  and letters. Letters differ only before a suffix, by a rule that the split names. A pattern like
+  `a_e` has consonants and then its e, unless a suffix dropped that.
+- A lesson teaches only what's in the course, and the course and records stay within their limits.
 
 Only tested:
 
-- Finding and counting a passage's words, and where in a word each piece is cut.
-- That the best split is chosen, which is compared with trying every one, and finding suffixes.
-- Gathering what a student knows from their record, `to_teach`, and ties between lessons.
-- That records survive crashes and disk faults, and that routes keep students apart.
-- The largest sizes. With a full course, 20,000 different words take about a second and a half.
+- Finding a passage's words and their spellings, and which accents belong to a letter.
+- That the best split is chosen. On generated words of up to six letters, it's compared with the best
+  of every possible split, counting unexplained letters and sounds, then patterns, then ties.
+- Finding suffixes, which is compared with adding each suffix to each word of a generated list.
+- Writing the report as JSON, and the order of lessons at the same position.
+- That recording a lesson and taking it back change the right record, that records survive crashes
+  and disk faults, and that no route's reply tells one student about another's lessons.
+- The largest sizes, and several long checks at once. With a full course, 20,000 different words take
+  about a second and a half.
