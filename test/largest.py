@@ -7,30 +7,35 @@ import subprocess
 import time
 import urllib.error
 import urllib.request
-from concurrent.futures import ThreadPoolExecutor
+from concurrent.futures import ThreadPoolExecutor, wait
 
 LETTERS = "abcdefghijklmnopqrstuvwxyz"
 PASSAGE_BYTES = 100_000
+CALLS_PER_MEMBER = 16
 HEAD = {"name": "head", "password": "the head's password"}
 rng = random.Random(1)
 
 
-def start():
-    settings = {"HEAD_TUTOR": HEAD["name"], "HEAD_TUTOR_PASSWORD": HEAD["password"]}
+def start(**settings):
+    settings |= {"HEAD_TUTOR": HEAD["name"], "HEAD_TUTOR_PASSWORD": HEAD["password"]}
     server = subprocess.Popen([os.environ["PROGRAM"]], env=os.environ | settings, stdout=subprocess.PIPE)
     assert server.stdout.readline(), "the server didn't start"
     return server
 
 
-def call(token, method, path, body=None, status=200):
+def send(token, method, path, body):
     headers = {"Content-Type": "application/json"} | ({"Authorization": f"Bearer {token}"} if token else {})
     data = None if body is None else json.dumps(body, separators=(",", ":")).encode()
     try:
         reply = urllib.request.urlopen(urllib.request.Request(os.environ["URL"] + path, data, headers, method=method))
     except urllib.error.HTTPError as refusal:
         reply = refusal
-    text = reply.read()
-    assert reply.status == status, (method, path, reply.status, text[:200])
+    return reply.status, reply.read()
+
+
+def call(token, method, path, body=None, status=200):
+    got, text = send(token, method, path, body)
+    assert got == status, (method, path, got, text[:200])
     return json.loads(text) if text else None
 
 
@@ -74,6 +79,22 @@ def check(student, name, passage):
     return report
 
 
+def check_beside_a_flood(student, longest):
+    """Strangers send more than the server can check. They take turns, and a student is still served."""
+    def flood(stranger):
+        status, text = send(stranger, "POST", "/students/me/check", {"passage": longest})
+        assert status == 200 or (status, json.loads(text)["error"]) == (429, "busy"), (status, text)
+        return status
+
+    logins = [{"name": f"stranger{n}", "password": "a long password"} for n in range(12)]
+    strangers = [call(None, "POST", "/join", login)["token"] for login in logins] * CALLS_PER_MEMBER
+    with ThreadPoolExecutor(len(strangers)) as pool:
+        replies = [pool.submit(flood, stranger) for stranger in strangers]
+        while wait(replies, timeout=0.5).not_done:
+            assert call(student, "POST", "/students/me/check", {"passage": longest[:500]})["share"]["readable"] == 100
+    assert [reply.result() for reply in replies].count(200) >= 4
+
+
 server = start()
 try:
     tutor = call(None, "POST", "/login", HEAD)["token"]
@@ -113,6 +134,18 @@ try:
     counts = [int(PASSAGE_BYTES // 5 * 0.96**step) for step in range(64)]
     with ThreadPoolExecutor(8) as pool:
         assert list(pool.map(readable_of, counts)) == counts
+
+    # The most that one member may ask at once, as when a tutor checks a chapter for a whole class.
+    def check_as_tutor(_):
+        return send(tutor, "POST", f"/students/{ann['id']}/check", {"passage": short})[0]
+
+    with ThreadPoolExecutor(CALLS_PER_MEMBER) as pool:
+        assert set(pool.map(check_as_tutor, range(CALLS_PER_MEMBER))) == {200}
+
+    server.kill()
+    server.wait()
+    server = start(STET_MEMORY="1G")
+    check_beside_a_flood(student, short)
 
     server.terminate()
     assert server.wait(30) == 0, "the server didn't stop cleanly"
