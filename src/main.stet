@@ -10,7 +10,9 @@ import server/http
 import server/members
 import server/private_rows
 import server/saved_state
+import server/slots
 import ./access
+import ./report
 import ./routes/accounts
 import ./routes/lessons
 import ./routes/passages
@@ -22,6 +24,9 @@ import ./state { database, head_tutor_role, tutor_role }
 
 // So a student's record can only be read for that student or a tutor, whichever route tries.
 claim never uses private_rows.read_as except [access.student_for]
+
+// So however many passages are sent, by whichever route, each waits until there's room for it.
+claim before report.assess(_, _, _) inside slots.run_when_free_by_size { true }
 
 fn add_routes(edit router: http.Router<Text>) {
   accounts.add_routes(edit router)
