@@ -59,3 +59,5 @@
   letters and 4 pronunciations of 48 sounds; 5,000 groups of up to 8 letters, each with 16
   alternatives; 500 lessons of 200 items; and 1,000 lessons in a record. A body may be 1 MB for
   words, and 64 KiB for the rest of the course.
+- Checks take turns once 450,000 bytes of passages are being checked, or 200,000 for one member. One
+  that has waited 20 seconds gets 429 `busy`. A member's 17th request at once gets 429 too.

@@ -51,7 +51,7 @@ fn main() {
 
   // Check the settings first, since opening the data may upgrade it, and that can't be undone.
   http_config.validate(host)
-  with saved_state.Store = database.open() {
+  with saved_state.Store = database.open(), slots.Slots = slots.SlotTable.new() {
     members.add_admin_from_env("HEAD_TUTOR", "HEAD_TUTOR_PASSWORD", database, head_tutor_role)
     cores.each(config.core_count(port), _ => {
       http.serve(

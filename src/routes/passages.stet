@@ -2,6 +2,7 @@
 import error
 import json { Json }
 import server/http { Request, SignedIn }
+import server/slots
 import server/verbs { Verbs }
 import /src/access { Student }
 import /src/report { Report }
@@ -16,7 +17,13 @@ pub fn add_routes(edit router: http.Router<Text>) {
   )
 }
 
-type Passage = Text where it.size <= 100_000, "must have at most 100,000 bytes"
+const max_passage_bytes = 100_000
+
+// A check takes up to a thousand times its passage's size in memory, and anyone may join and send
+// some. This lets four of the longest run together, with room beside them for short ones.
+const max_bytes_at_once = 450_000
+
+type Passage = Text where it.size <= max_passage_bytes, "must have at most 100,000 bytes"
 data Submitted is Json { passage: Passage }
 
 fn check_passage(
@@ -29,13 +36,21 @@ fn check_passage(
     whose.id() == access.id_for(caller.id, student) and passage == submitted.passage
   }
 
+  claim before slots.run_when_free_by_size(bytes: room) { room == submitted.passage.size }
   claim if succeeds {
     any report_for returned sent { sent == result }
   }
 
   allowed = access.student_for(caller, student)
   _ = error.found(database.members().get(allowed.id()))
-  database.read(request, state => report_for(allowed, state, submitted.passage))
+  slots.run_when_free_by_size(
+    "passages",
+    submitted.passage.size,
+    max_bytes_at_once,
+    20s,
+    max_per_tenant: 2 * max_passage_bytes,
+    () => database.read(request, state => report_for(allowed, state, submitted.passage)),
+  ) else fail error.new(429, code: "busy")
 }
 
 fn report_for(student: Student, state: State, passage: Str) -> Report {
