@@ -29,3 +29,18 @@ test verdict_for {
   "hip", "h=HH i=IH p=P hip"                    => :unknown
   "shipping", "sh=SH i=IH p=P -ing=IH.NG +double_consonant" => :unknown
 }
+
+// Returns what a student needs for this word, if they know single letters and suffixes but no vowel
+// team.
+fn needs_without_teams(spelling: Str, words: Str) -> List<Skill> {
+  taught = "a=EY e=IY i=AY o=OW u=UW y=AY b=B d=D p=P r=R s=Z w=W -ed=D -er=R -es=Z -s=Z"
+  var course = course_with("{taught} ae=EY ee=IY ie=AY oe=OW ue=UW ye=AY")
+  add_words(edit course, words)
+  look_up(course, spelling).needs(skills(taught))
+}
+
+test "weed isn't built from we, bees from be, or pies from pi" {
+  words = "we=W.IY weed=W.IY.D be=B.IY bee=B.IY bees=B.IY.Z pi=P.AY pie=P.AY pies=P.AY.Z"
+  expect needs_without_teams(each("weed", "bees"), words) == skills("ee=IY").keys()
+  expect needs_without_teams("pies", words) == skills("ie=AY").keys()
+}
