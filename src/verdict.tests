@@ -44,3 +44,19 @@ test "weed isn't built from we, bees from be, or pies from pi" {
   expect needs_without_teams(each("weed", "bees"), words) == skills("ee=IY").keys()
   expect needs_without_teams("pies", words) == skills("ie=AY").keys()
 }
+
+test "listing a shorter word that sounds the same never hides a vowel team" {
+  (vowel, sound) =
+    each([("a", "EY"), ("e", "IY"), ("i", "AY"), ("o", "OW"), ("u", "UW"), ("y", "AY")])
+  (start, start_sounds) = each([("", ""), ("b", "B."), ("pr", "P.R.")])
+  (end, end_sound) = each([("d", "D"), ("r", "R"), ("s", "Z")])
+  (short, said) = ("{start}{vowel}", "{start_sounds}{sound}")
+  word = "{short}e{end}"
+  listed = "{short}={said} {word}={said}.{end_sound}"
+  team = skills("{vowel}e={sound}").keys()
+  expect needs_without_teams(word, "{listed} {short}e={said}") == team
+
+  // With no such word as "pie", it's built as "goes" is. But no word is built to make an ee.
+  unrelated = each("", "{short}e={said}.IY")
+  expect needs_without_teams(word, "{listed} {unrelated}") == if vowel == "e" { team } else { [] }
+}
