@@ -39,6 +39,8 @@
 - A suffix comes off only if the rest is a listed word, and its sounds followed by the suffix's are
   this word's. So "hopefully" needs `-ly` to be able to say just "IY". A tutor sets
   `may_have_suffix` to false for a word like "corner".
+- A suffix that needs no rule never cuts an ee, so "weed" isn't built from "we". Nor does it cut ae,
+  ie, oe, ue or ye if the word up to that e is listed with the same sounds, so "pies" isn't from "pi".
 - If a word could be built in several ways, one that needs no rule comes first, then doubling, drop e
   and y to i, and then the longer suffix. An e is dropped only after a consonant or a u. If that e
   has a sound of its own, the word is split as if it had no suffix.

@@ -127,13 +127,28 @@ fn derivation(course: Course, spelling: Str, pronunciation: Str) -> Derivation? 
       }
 
       base = undo(rule, spelling.trim_suffix(suffix.letters)) else continue
-      if course.words.get(base) is some(word) and word.pronunciations.any(it => it == base_sounds) {
+      if rule is none and cuts_vowel_team(course, base, base_sounds, suffix.letters) { continue }
+      if is_listed(course, base, base_sounds) {
         return Derivation { base, base_sounds, suffix, rule }
       }
     }
   }
 
   none
+}
+
+fn is_listed(course: Course, spelling: Str, pronunciation: Str) -> Bool {
+  course.words.get(spelling) is some(word) and word.pronunciations.any(it => it == pronunciation)
+}
+
+// Whether the suffix's e really belongs to the vowel before it. "Goes" is go and -es, but "weed"
+// isn't built from "we", nor "pies" from "pi".
+fn cuts_vowel_team(course: Course, base: Str, base_sounds: Str, suffix: Str) -> Bool {
+  suffix.starts_with("e") and match base.bytes {
+    [.., 'e'] => true
+    [.., 'a' | 'i' | 'o' | 'u' | 'y'] => is_listed(course, "{base}e", base_sounds)
+    else => false
+  }
 }
 
 // Returns the course's suffixes that the word ends with, longest first.

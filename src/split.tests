@@ -1,6 +1,7 @@
 import random
 import ./course { RuleUse, Word }
 import ./samples { add_words, course_with, describe }
+import ./sounds { Pronunciation }
 
 fn english() -> Course {
   var course = course_with("""
@@ -189,12 +190,19 @@ fn modeled_split(course: Course, spelling: Str, said: Str) -> List<Part> {
         if stem + suffix.letters[1..] != spelling { continue }
         base_said =
           word.pronunciations.first_where(it => "{it} {suffix.sounds}" == said) else continue
+        if rule is none and is_inside_team(course, spelling, stem.size, base_said) { continue }
         return with_suffix(modeled_split(course, base, base_said), stem, suffix, rule) else whole
       }
     }
   }
 
   whole
+}
+
+fn is_inside_team(course: Course, spelling: Str, cut: Size, said: Pronunciation) -> Bool {
+  pair = spelling[cut - 1..cut + 1]
+  with_e = course.words.read(spelling[..cut + 1], word => word.pronunciations.has(said))
+  pair == "ee" or ("ae ie oe ue ye".contains(pair) and with_e == true)
 }
 
 // Returns none if that would drop an e that's heard.
