@@ -34,6 +34,13 @@ test "a word too long for the list is unknown" {
   expect assess(small_course(), skills(""), "a".repeat(49)).share.unknown == 1
 }
 
+test "a word whose apostrophe curls the wrong way isn't read as two easy ones" {
+  var course = small_course()
+  add_words(edit course, "s=EH.S")
+  report = assess(course, skills("cat s"), "cat‘s")
+  expect report.share == Share { words: 1, readable: 0, needs_teaching: 0, unknown: 1, percent: 0 }
+}
+
 type Scrap = cat | ship | the | space | apostrophe | soft_hyphen | accent | other(Text)
 
 fn Scrap.text(self) -> Text {
