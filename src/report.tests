@@ -92,8 +92,27 @@ table Gap         | written: Str {
   emoji           | "👩‍👧"
 }
 
+// What keyboards and word processors put where an apostrophe is meant.
+table Apostrophe | written: Str {
+  straight       | "'"
+  closing_quote  | "’"
+  opening_quote  | "‘"
+  reversed_quote | "‛"
+  modifier       | "ʼ"
+  acute          | "´"
+  grave          | "`"
+  prime          | "′"
+  full_width     | "＇"
+}
+
+test "an apostrophe of any kind is no part of a word that it only stands beside" {
+  quote = each(Apostrophe.all).written
+  report = assess(small_course(), skills("cat"), "{quote}cat{quote} {quote}cat{quote}{quote}cat")
+  expect report.share.words == 3 and report.share.percent == 100
+}
+
 type FewLetters = List<Letter> where 1 <= it.size <= 2
-data Written { letters: FewLetters, is_possessive: Bool, then: Gap }
+data Written { letters: FewLetters, possessive: Apostrophe?, then: Gap }
 
 test "the report finds the words that a passage was built from" (
   opening: Gap?,
@@ -104,14 +123,14 @@ test "the report finds the words that a passage was built from" (
   if opening is some(gap) { pieces.push(gap.written) }
   for word in built {
     spelling = word.letters.map(it => it.plain).join("")
-      + if word.is_possessive { "'s" } else { "" }
+      + if word.possessive is not none { "'s" } else { "" }
     if not course.words.has(spelling) {
       add_words(edit course, "{spelling}=X" + ".X".repeat(spelling.char_count() - 1))
     }
 
     spellings.push(spelling)
     for letter in word.letters { pieces.push(letter.written) }
-    if word.is_possessive { pieces += ["’", "S"] }
+    if word.possessive is some(apostrophe) { pieces += [apostrophe.written, "S"] }
     pieces.push(word.then.written)
   }
 
