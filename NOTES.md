@@ -50,6 +50,7 @@
 - Words are runs of letters and digits, with apostrophes between them. Hyphens part words, and soft
   hyphens don't. Case, curly apostrophes and the way an accent is encoded don't matter. Numbers, and
   words with a ligature such as "ﬁ", are unknown unless they're listed.
+- ‘, ‛, ´, ′, ＇ and a backtick count as apostrophes between two letters.
 - Sounds are compared exactly, so "AH0" isn't "AH".
 - A student's record keeps each lesson as it was when it was recorded, even if it's later edited or
   deleted. Recording it again replaces that copy.

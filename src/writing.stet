@@ -17,7 +17,8 @@ pub fn text_of(letters: [Char]) -> Text {
 
 fn is_letter_or_digit(c: Char) -> Bool { unicode.is_letter(c) or unicode.is_digit(c) }
 
-fn is_apostrophe(c: Char) -> Bool { c is '\'' | '’' | 'ʼ' }
+// This includes the marks that get typed in place of one.
+fn is_apostrophe(c: Char) -> Bool { c is '\'' | '’' | 'ʼ' | '‘' | '‛' | '´' | '`' | '′' | '＇' }
 
 // Accents, and invisible characters such as a soft hyphen, belong to the letter before them. If
 // they ended the word, half of a hard word could pass for an easy one.
