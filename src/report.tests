@@ -41,6 +41,11 @@ test "a word whose apostrophe curls the wrong way isn't read as two easy ones" {
   expect report.share == Share { words: 1, readable: 0, needs_teaching: 0, unknown: 1, percent: 0 }
 }
 
+test "a fraction is an unknown word, as any unlisted number is" {
+  expect assess(small_course(), skills("the cat"), "½ the cat").share
+    == Share { words: 3, readable: 2, needs_teaching: 0, unknown: 1, percent: 66 }
+}
+
 type Scrap = cat | ship | the | space | apostrophe | soft_hyphen | accent | other(Text)
 
 fn Scrap.text(self) -> Text {
