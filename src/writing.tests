@@ -34,6 +34,30 @@ test words_in {
   "\u{FEFF}hi🙂there\u{A0}it''s" => "hi|there|it|s"
 }
 
+fn characters_with(property: Str) -> List<Char> {
+  ranges = unicode.property_ranges(property) else panic("no such property")
+  var found = List<Char>()
+  for range in ranges.chunks(2) {
+    for point in range[0]..=range[1] { found.push(Char.of(u32(point)) else continue) }
+  }
+
+  found
+}
+
+test "nothing that Unicode calls a letter or a number is passed over as punctuation" {
+  for c in characters_with(each("Alphabetic", "Number")) {
+    expect words_in("a{c}a") == "a{c}a"
+    if c == 'ʼ' or unicode.category(c).label.starts_with("M") { continue }
+    expect words_in("({c})") == "{c}"
+  }
+}
+
+test "spaces, dashes and brackets always part two words" {
+  for c in characters_with(each("White_Space", "Pd", "Ps", "Pe")) {
+    expect words_in("a{c}a") == "a|a"
+  }
+}
+
 // The search for a split and the check of it both rely on this.
 test "the consonants are the plain small letters other than a, e, i, o and u" {
   expect text_of("abcdefghijklmnopqrstuvwxyzé'2".char_list().filter(is_consonant))
