@@ -47,9 +47,10 @@
 - A suffix and a suffix rule are taught separately, and "hopping" needs both. The rule is marked on
   the letters that it changed, or on the suffix if it dropped an e.
 - A word with several pronunciations is marked by the first that the student can't read yet.
-- Words are runs of letters and digits, with apostrophes between them. Hyphens part words, and soft
-  hyphens don't. Case, curly apostrophes and the way an accent is encoded don't matter. Numbers, and
-  words with a ligature such as "ﬁ", are unknown unless they're listed.
+- Words are runs of letters and numbers, with apostrophes between them. Hyphens part words, and soft
+  hyphens don't. Case, curly apostrophes and the way an accent is encoded don't matter. Numbers such
+  as 2, ½ and Ⅳ, and words with a ligature such as "ﬁ" or a footnote's ², are unknown unless they're
+  listed.
 - ‘, ‛, ´, ′, ＇ and a backtick count as apostrophes between two letters.
 - Sounds are compared exactly, so "AH0" isn't "AH".
 - A student's record keeps each lesson as it was when it was recorded, even if it's later edited or

@@ -15,7 +15,12 @@ pub fn text_of(letters: [Char]) -> Text {
   text
 }
 
-fn is_letter_or_digit(c: Char) -> Bool { unicode.is_letter(c) or unicode.is_digit(c) }
+fn is_letter_or_number(c: Char) -> Bool {
+  unicode.is_letter(c)
+    or unicode.category(c) is :decimal_number | :letter_number | :other_number
+    // Unicode files the letters in circles and squares under symbols.
+    or c is 'Ⓐ'..='ⓩ' | '🄰'..='🅉' | '🅐'..='🅩' | '🅰'..='🆉'
+}
 
 // This includes the marks that get typed in place of one.
 fn is_apostrophe(c: Char) -> Bool { c is '\'' | '’' | 'ʼ' | '‘' | '‛' | '´' | '`' | '′' | '＇' }
@@ -89,7 +94,7 @@ pub fn letters_size(text: Str, count: Size) -> Size {
 }
 
 fn starts_word(text: Str) -> Bool {
-  text.bytes.decode_char(0) is some((c, _)) and is_letter_or_digit(c) and not is_apostrophe(c)
+  text.bytes.decode_char(0) is some((c, _)) and is_letter_or_number(c) and not is_apostrophe(c)
 }
 
 // Returns the size in bytes of the word that the text begins with, or 0 if there's none. An
@@ -102,7 +107,7 @@ fn word_size(text: Str) -> Size {
     is_inside = if is_apostrophe(c) {
       size > 0 and starts_word(text[end..])
     } else {
-      is_letter_or_digit(c)
+      is_letter_or_number(c)
     }
 
     if not is_inside { break }
