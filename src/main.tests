@@ -38,6 +38,7 @@ test "a batch with one bad word saves nothing" with scenarios {
     tutor = log_in("head")
     for (bad, field) in [
       (`{"spelling":"ice cream","sounds":["AY S"]}`, "words[1].spelling"),
+      (`{"spelling":"a\u3164\u0301","sounds":["AH"]}`, "words[1].spelling"),
       (`{"spelling":"AT","sounds":["AE T"]}`, "words[1].spelling"),
       (`{"spelling":"it","sounds":[]}`, "words[1].sounds"),
       (`{"spelling":"it","sounds":[""]}`, "words[1].sounds[0]"),
