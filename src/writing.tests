@@ -58,6 +58,15 @@ test "spaces, dashes and brackets always part two words" {
   }
 }
 
+test "a spelling is its own spelling, whichever letter it has and wherever" {
+  (before, after) = (each("", "a"), each("", "\u{301}", "\u{AD}\u{301}"))
+  for c in characters_with("Alphabetic") {
+    if spelling_of("{before}{c}{after}") is some(spelling) {
+      expect spelling_of(spelling) == spelling
+    }
+  }
+}
+
 // The search for a split and the check of it both rely on this.
 test "the consonants are the plain small letters other than a, e, i, o and u" {
   expect text_of("abcdefghijklmnopqrstuvwxyzé'2".char_list().filter(is_consonant))
