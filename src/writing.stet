@@ -154,9 +154,12 @@ fn gap_size(text: Str) -> Size {
   size
 }
 
-// Returns the word list's form of one written letter, or none if that isn't a single character.
+// Returns the word list's form of one written letter, or none if that isn't a single character
+// or the letter itself is invisible.
 fn plain_letter(written: Str) -> Char? {
-  visible = written.char_list().filter(c => not unicode.is_default_ignorable(c))
+  all = written.char_list()
+  if unicode.is_default_ignorable(try all.first()) { return none }
+  visible = all.filter(c => not unicode.is_default_ignorable(c))
   [c] = unicode.nfc(text_of(visible)).char_list() else return none
   if is_apostrophe(c) { '\'' } else { unicode.lower_char(c) }
 }
