@@ -139,6 +139,10 @@ pub fn to_teach(sequence: [(Text, Lesson)], words: [JudgedWord]) -> List<ToTeach
     result.any(entry => entry.skill == skill) == is_needed(skill, words)
   }
 
+  claim every at, entry in result {
+    every earlier in result[..at] { earlier.skill != entry.skill }
+  }
+
   claim every at in 1..result.size { result[at - 1].words >= result[at].words }
 
   needed = count_needs(words)

@@ -39,6 +39,10 @@ fn view(id: Str, lesson: TaughtLesson) -> TaughtView {
 }
 
 fn list_taught(caller: SignedIn<Text>, request: Request, student: Str) -> Record {
+  claim before access.Student.lessons_taught(whose, _) {
+    whose.id() == access.id_for(caller.id, student)
+  }
+
   allowed = access.student_for(caller, student)
   _ = error.found(database.members().get(allowed.id()))
   database.read(request, state => {
