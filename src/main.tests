@@ -131,6 +131,11 @@ test "a suffix rule is used for the suffixes that a tutor gives it" with scenari
     expect tutor.get("/suffix-rules").json_at("items.0")
       == `{"rule":"double_consonant","suffixes":["-ed"]}`
     expect tutor.get("/words/upped").json_at("splits.0.1.suffix_rules") == `["double_consonant"]`
+
+    unbuilt = `{"spelling":"upped","sounds":["AH P T"],"may_have_suffix":false}`
+    _ = tutor.post("/words", `{"words":[` + unbuilt + "]}")
+    expect tutor.get("/words").json_at("items.1") == unbuilt
+    expect tutor.get("/words/upped").text_at("splits.0.1.letters") == "pped"
   })
 }
 
@@ -223,6 +228,20 @@ test "a student's record has each lesson as it was taught" with scenarios {
   })
 }
 
+test "a record is in the order that the lessons were taught" with scenarios {
+  with_server(() => {
+    (tutor, (ann, id)) = (log_in("head"), enroll("ann"))
+    for lesson in ["b", "c", "a"] {
+      _ = put_lesson(tutor, lesson, 1, [drop_e])
+      _ = tutor.put("/students/{id}/lessons/{lesson}", "")
+      wait(1m)
+    }
+
+    record = ann.get("/students/me/lessons")
+    expect List.filled_by(3, i => record.text_at("items.{i}.id")) == ["b", "c", "a"]
+  })
+}
+
 test "a record is seen by its student and by whoever is a tutor now" with scenarios {
   with_server(() => {
     (head, (ann, ann_id), (bo, bo_id)) = (log_in("head"), enroll("ann"), enroll("bo"))
@@ -236,6 +255,7 @@ test "a record is seen by its student and by whoever is a tutor now" with scenar
     expect bo.put("{record}/e", "").status() == 200 and bo.get(record).int_at("items.size") == 1
     expect bo.get("/members").contains(ann_id)
     expect bo.put("/tutors/{ann_id}", "").status() == 403
+    expect bo.delete("/tutors/{ann_id}").status() == 403
 
     expect head.delete("/tutors/{bo_id}").status() == 204
     expect bo.get(record).status() == 404

@@ -66,6 +66,18 @@ test "a student is credited with just what the lesson teaches" {
   expect not is_allowed(tutor_role, state => credit(edit state, "bo", lesson))
 }
 
+test "a record holds at most 1,000 lessons, counting those that have left the course" {
+  count = each(1_000, 1_001)
+  var before = with_lesson()
+  for i in 1..count {
+    before.taught.put(("bo", "{i}"), Private("bo", lesson.taught_at(Moment.epoch())))
+  }
+
+  expect is_allowed(tutor_role, before, state => credit(edit state, "bo", lesson))
+    == (count == 1_000)
+  expect is_allowed(tutor_role, before, state => credit(edit state, "cy", lesson))
+}
+
 test "a removed member's record is deleted, and nobody else's is" {
   var before = with_lesson(), tx = saved_state.fake_tx("ann", Moment.epoch())
   for student in ["ann", "bo"] { credit(edit before, student, lesson) }
