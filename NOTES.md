@@ -14,6 +14,15 @@
 - **Do repeated words count each time?** Here, yes, both in the share and for the next lesson.
 - **Does each tutor have their own course?** Here a server is one tutoring practice. Its tutors
   share one course, and see every student.
+- **Is a word that's broken across two lines one word?** Here, no, even at a soft hyphen. So "kit-" and
+  "ten" may both be readable when "kitten" isn't. Joining them would also join "well-" and "fed".
+- **Are symbols such as &, $ and % words?** Here, no, so a passage that has them can be 100% readable.
+  They could count as unknown instead.
+- **May anyone join?** Here, yes, under any free name, and only a member can delete their account. The
+  alternative is for tutors to invite and remove students.
+- **May the last head tutor leave, and may one be replaced?** Here they may leave. Nobody can then
+  appoint or dismiss tutors until the server is started with a `HEAD_TUTOR` name that it hasn't had
+  before. Nobody can dismiss a head tutor or change a password, even one that has been stolen.
 
 ## Rules that must always hold
 
@@ -30,11 +39,11 @@
 
 ## Other rules
 
-- A word has the same split for every student: the one with the fewest unexplained letters and
-  sounds, then the fewest patterns, then the longer pattern first. So once the course has `st`,
-  "stop" needs it, and s and t aren't enough. Any tie that's left is settled from the start of the
-  word: `a_e` before `a`, then the sounds in the tutor's order, and last an unexplained letter, with
-  as few sounds as it can have.
+- A word has the same split for every student. Its suffixes come off first. The rest gets the split
+  with the fewest unexplained letters and sounds, then the fewest patterns, then the longer pattern
+  first. So once the course has `st`, "stop" needs it, and s and t aren't enough. Any tie that's left
+  is settled from the start of the word: `a_e` before `a`, then the sounds in the tutor's order, and
+  last an unexplained letter, with as few sounds as it can have.
 - Letters that no pattern explains are marked as needing teaching, with the sounds left over for them.
 - A suffix comes off only if the rest is a listed word, and its sounds followed by the suffix's are
   this word's. So "hopefully" needs `-ly` to be able to say just "IY". A tutor sets
@@ -52,6 +61,8 @@
   as 2, ½ and Ⅳ, and words with a ligature such as "ﬁ" or a footnote's ², are unknown unless they're
   listed.
 - ‘, ‛, ´, ′, ＇ and a backtick count as apostrophes between two letters.
+- Case is changed a letter at a time, so "STRASSE" isn't "straße", nor "ΟΔΟΣ" "οδος". A letter whose
+  accents don't combine with it into one character can't be listed, which rules out most Hindi words.
 - Sounds are compared exactly, so "AH0" isn't "AH".
 - A student's record keeps each lesson as it was when it was recorded, even if it's later edited or
   deleted. Recording it again replaces that copy.

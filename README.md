@@ -94,11 +94,15 @@ the split that was chosen for each:
 - No lesson in the course unlocks more words than the suggested one, none at an earlier position
   unlocks as many, and one is suggested if any unlocks a word. Its `words` are exactly those that it
   would make readable.
-- `to_teach` has just what the words need, most needed first, each with its count and first lesson.
+- `to_teach` has just what the words need, most needed first. Each comes once, with its count and
+  first lesson.
 
 Proved about the stored data. These trust sign-in and the store's library:
 
-- A check is of the passage that was sent, against exactly what the named student's record holds.
+- A check is of the passage that was sent, against exactly what the named student's record holds. That
+  it's given the store's latest course and records is only tested.
+- On every route, a passage is checked only once it has had its turn in the queue. That the queue's
+  limit is low enough to leave memory for others is only tested.
 - A record can be opened for its student or a tutor, and for nobody else. Other students' records make
   no difference to which lessons a student finds in one, or to how they're refused. That covers
   src/access.stet, and not the rest of a reply, its order or its timing.
@@ -120,9 +124,10 @@ Only tested:
 - Finding a passage's words and their spellings, and which accents belong to a letter.
 - That the best split is chosen. On generated words of up to six letters, it's compared with the best
   of every possible split, counting unexplained letters and sounds, then patterns, then ties.
-- Finding suffixes, which is compared with adding each suffix to each word of a generated list.
+- Finding suffixes, which is compared with adding each suffix to each word of a generated list, and
+  that a suffix doesn't hide a vowel team.
 - Writing the report as JSON, and the order of lessons at the same position.
 - That recording a lesson and taking it back change the right record, that records survive crashes
   and disk faults, and that no route's reply tells one student about another's lessons.
-- The largest sizes, and several long checks at once. With a full course, 20,000 different words take
-  about a second and a half.
+- The largest sizes, and that a student is still served during a flood of long checks. With a full
+  course, 20,000 different words take about a second and a half.
