@@ -164,6 +164,10 @@ fn plain_letter(written: Str) -> Char? {
   if is_apostrophe(c) { '\'' } else { unicode.lower_char(c) }
 }
 
+proof fn one_more_char(text: Str, c: Char) {
+  claim "{text}{c}".char_count() == text.char_count() + 1
+}
+
 // Returns the spelling, which has one character for each written letter. Returns none unless the
 // text is one word that the list could hold.
 pub fn spelling_of(written: Str) -> Spelling? {
@@ -177,7 +181,9 @@ pub fn spelling_of(written: Str) -> Spelling? {
 
     size = letter_size(rest)
     proof letters_add_up(rest, size)
-    spelling.push_char(try plain_letter(rest[..size]))
+    letter = try plain_letter(rest[..size])
+    proof one_more_char(spelling, letter)
+    spelling.push_char(letter)
     rest = rest[size..]
     if rest.is_empty() { return spelling }
   }
