@@ -177,7 +177,6 @@ pub fn spelling_of(written: Str) -> Spelling? {
   var spelling = "", rest = written
   for _ in 0..max_letters {
     invariant spelling.char_count() + letter_count(rest) == letter_count(written)
-    invariant not rest.is_empty()
 
     size = letter_size(rest)
     proof letters_add_up(rest, size)
