@@ -1,29 +1,5 @@
 # Notes
 
-## Open questions about the spec
-
-- **Is "hopping" unknown when only "hop" is listed?** Here, yes. The spec says that words missing
-  from the list are unknown, and guessing would make "herring" out of "her". A suffix rule explains
-  how a listed word is built from another listed word.
-- **What about a word with two pronunciations, such as "read"?** The service can't tell which one
-  the passage means, so the word is readable only once all of them are, or it's taught whole.
-- **Is "coming" readable when "come" was taught whole?** Here, no. It wasn't itself taught whole,
-  and its o wasn't taught with that sound.
-- **Is "the next lesson" any lesson, or the next in order?** Here it's whichever single lesson
-  unlocks the most words. The sequence settles a tie.
-- **Do repeated words count each time?** Here, yes, both in the share and for the next lesson.
-- **Does each tutor have their own course?** Here a server is one tutoring practice. Its tutors
-  share one course, and see every student.
-- **Is a word that's broken across two lines one word?** Here, no, even at a soft hyphen. So "kit-" and
-  "ten" may both be readable when "kitten" isn't. Joining them would also join "well-" and "fed".
-- **Are symbols such as &, $ and % words?** Here, no, so a passage that has them can be 100% readable.
-  They could count as unknown instead.
-- **May anyone join?** Here, yes, under any free name, and only a member can delete their account. The
-  alternative is for tutors to invite and remove students.
-- **May the last head tutor leave, and may one be replaced?** Here they may leave. Nobody can then
-  appoint or dismiss tutors until the server is started with a `HEAD_TUTOR` name that it hasn't had
-  before. Nobody can dismiss a head tutor or change a password, even one that has been stolen.
-
 ## Rules that must always hold
 
 1. I'm never told that I can read a word unless I was taught it whole, or was taught every pattern
@@ -39,6 +15,10 @@
 
 ## Other rules
 
+- "Hopping" is unknown until it's listed, even if "hop" is. Teaching "come" whole doesn't make "coming"
+  readable.
+- The next lesson is whichever single lesson unlocks the most words, and the sequence settles a tie. A
+  repeated word counts each time, both there and in the share.
 - A word has the same split for every student. Its suffixes come off first. The rest gets the split
   with the fewest unexplained letters and sounds, then the fewest patterns, then the longer pattern
   first. So once the course has `st`, "stop" needs it, and s and t aren't enough. Any tie that's left
@@ -55,11 +35,13 @@
   has a sound of its own, the word is split as if it had no suffix.
 - A suffix and a suffix rule are taught separately, and "hopping" needs both. The rule is marked on
   the letters that it changed, or on the suffix if it dropped an e.
-- A word with several pronunciations is marked by the first that the student can't read yet.
+- A word with several pronunciations needs them all, unless it's taught whole. It's marked by the first
+  that the student can't read yet.
 - Words are runs of letters and numbers, with apostrophes between them. Hyphens part words, and soft
   hyphens don't. Case, curly apostrophes and the way an accent is encoded don't matter. Numbers such
   as 2, ½ and Ⅳ, and words with a ligature such as "ﬁ" or a footnote's ², are unknown unless they're
   listed.
+- Symbols such as &, $ and % aren't words, so a passage that has them can be 100% readable.
 - ‘, ‛, ´, ′, ＇ and a backtick count as apostrophes between two letters.
 - Case is changed a letter at a time, so "STRASSE" isn't "straße", nor "ΟΔΟΣ" "οδος". A letter whose
   accents don't combine with it into one character can't be listed, which rules out most Hindi words.
@@ -69,7 +51,10 @@
 - A lesson can teach only words and patterns that are in the course, and those can't be removed
   while it does. Lessons at the same position go by id.
 - A batch of words or patterns is saved whole or not at all, and can't name the same one twice.
-- Deleting an account deletes its record. There's no way to reset a forgotten password.
+- One server has one course. Its tutors share it, and see every student.
+- Anyone may join, under any free name. Passwords aren't changed or reset.
+- Only a member can delete their account, which deletes its record. Nobody can dismiss a head tutor, but
+  even the last one may leave.
 - The limits are 100,000 bytes in a passage; 250,000 words, 5,000 to a batch, each of up to 48
   letters and 4 pronunciations of 48 sounds; 5,000 groups of up to 8 letters, each with 16
   alternatives; 500 lessons of 200 items; and 1,000 lessons in a record. A body may be 1 MB for
