@@ -476,18 +476,22 @@ const sample_patterns: Str = embed "../sample/patterns.json"
 const sample_words: Str = embed "../sample/words.json"
 const sample_lessons = embed "../sample/lessons/"
 
+fn add_sample_course(tutor: TestClient) {
+  expect tutor.post("/patterns", sample_patterns).status() == 200
+  expect tutor.post("/words", sample_words).status() == 200
+  for rule in ["double_consonant", "drop_e", "y_to_i"] {
+    _ = tutor.put("/suffix-rules/{rule}", `{"suffixes":["-ed","-ing"]}`)
+  }
+
+  for (file, body) in sample_lessons {
+    expect tutor.put("/lessons/{file.trim_suffix(".json")}", body.utf8_lossy()).status() == 200
+  }
+}
+
 test "following the advice through the sample course makes a passage readable" with scenarios {
   with_server(() => {
     (tutor, (ann, id)) = (log_in("head"), enroll("ann"))
-    expect tutor.post("/patterns", sample_patterns).status() == 200
-    expect tutor.post("/words", sample_words).status() == 200
-    for rule in ["double_consonant", "drop_e", "y_to_i"] {
-      _ = tutor.put("/suffix-rules/{rule}", `{"suffixes":["-ed","-ing"]}`)
-    }
-
-    for (file, body) in sample_lessons {
-      expect tutor.put("/lessons/{file.trim_suffix(".json")}", body.utf8_lossy()).status() == 200
-    }
+    add_sample_course(tutor)
 
     passage =
       "The cats sat on a wet ship. I said my duck was hopping, and cried, “Read, and bake a cake!”"
@@ -503,5 +507,111 @@ test "following the advice through the sample course makes a passage readable" w
     expect reply.int_at("share.percent") == 100
     expect taken.join(" ")
       == "heart-words first-sounds digraphs silent-e suffixes vowel-y doubling vowel-teams"
+  })
+}
+
+// Returns a student of the sample course who can read "leg" and "end", but not "legend".
+fn set_up_legend() -> TestClient {
+  (tutor, (ann, id)) = (log_in("head"), enroll("ann"))
+  add_sample_course(tutor)
+  patterns = `[{"letters":"g","sounds":["G","JH"]},{"letters":"e","sounds":["EH","IY","AH"]}]`
+  expect tutor.post("/patterns", `{"patterns":` + patterns + "}").status() == 200
+  for word in [
+    `{"spelling":"leg","sounds":["L EH G"]}`,
+    `{"spelling":"end","sounds":["EH N D"]}`,
+    `{"spelling":"legend","sounds":["L EH JH AH N D"]}`,
+  ] {
+    expect tutor.post("/words", `{"words":[` + word + "]}").status() == 200
+  }
+
+  for lesson in ["first-sounds", "heart-words", "suffixes"] {
+    expect tutor.put("/students/{id}/lessons/{lesson}", "").status() == 200
+  }
+
+  ann
+}
+
+// Returns the pieces with bars between them, and brackets around those that need teaching.
+fn pieces_in(reply: Reply) -> Text {
+  pieces = List.filled_by(reply.int_at("pieces.size"), i => {
+    text = reply.text_at("pieces.{i}.text")
+    if reply.text_at("pieces.{i}.mark") == "needs_teaching" { "[{text}]" } else { text }
+  })
+
+  pieces.join("|")
+}
+
+fn words_and_percent(reply: Reply) -> (Int, Int) {
+  (reply.int_at("share.words"), reply.int_at("share.percent"))
+}
+
+test "a word that's broken across two lines is still one word" with scenarios {
+  with_server(() => {
+    ann = set_up_legend()
+
+    legend = check(ann, "leg-\nend")
+    expect words_and_percent(legend) == (1, 0)
+    expect legend.text_at("words.0.spelling") == "legend"
+    expect legend.text_at("words.0.verdict") == "needs_teaching"
+    expect pieces_in(legend) == "l|e|[g-\n]|[e]|n|d"
+
+    twice = check(ann, "leg\u{AD}\nend legend")
+    expect words_and_percent(twice) == (2, 0) and twice.int_at("words.size") == 1
+    expect twice.text_at("words.0.spelling") == "legend" and twice.int_at("words.0.count") == 2
+
+    hopping = check(ann, "The dog was hop- \r\n  ping.")
+    expect words_and_percent(hopping) == (4, 75)
+    expect hopping.text_at("next_lesson.id") == "doubling"
+    expect hopping.json_at("next_lesson.words") == `["hopping"]`
+
+    jumped = check(ann, "jump\u{2010}\red")
+    expect words_and_percent(jumped) == (1, 100) and jumped.text_at("words.0.spelling") == "jumped"
+
+    in_three = check(ann, "s-\nhi-\np")
+    expect in_three.text_at("words.0.spelling") == "ship"
+    expect pieces_in(in_three) == "[s-\nh]|i-\n|p"
+    expect in_three.text_at("next_lesson.id") == "digraphs"
+
+    sunbed = check(ann, "a sun-\nbed")
+    expect words_and_percent(sunbed) == (2, 50) and sunbed.text_at("words.1.spelling") == "sunbed"
+    expect sunbed.json_at("pieces.2") == `{"text":"sun-\nbed","mark":"unknown","word":1}`
+  })
+}
+
+test "what's nearly a break still parts two words" with scenarios {
+  with_server(() => {
+    ann = set_up_legend()
+    for passage in [
+      "leg-end",
+      "leg- end",
+      "leg\nend",
+      "leg -\nend",
+      "leg--\nend",
+      "leg\u{2014}\nend",
+      "leg-\n\nend",
+      "leg-\n(end)",
+      "leg end-\n",
+    ] {
+      reply = check(ann, passage)
+      expect words_and_percent(reply) == (2, 100)
+      expect List.filled_by(2, i => reply.text_at("words.{i}.spelling")) == ["leg", "end"]
+    }
+  })
+}
+
+test "the course's routes refuse a spelling that has a break" with scenarios {
+  with_server(() => {
+    _ = set_up_legend()
+    tutor = log_in("head")
+    word = `{"words":[{"spelling":"leg-\nend","sounds":["L EH JH AH N D"]}]}`
+    expect tutor.post("/words", word).status() == 400
+    expect tutor.get("/words/leg-%0Aend").status() == 400
+    expect tutor.delete("/words/leg-%0Aend").status() == 400
+
+    pattern = `{"patterns":[{"letters":"s-\nh","sounds":["SH"]}]}`
+    expect tutor.post("/patterns", pattern).status() == 400
+    for skill in [`{"whole_word":"leg-\nend"}`, `{"pattern":{"letters":"s-\nh","sounds":"SH"}}`] {
+      expect put_lesson(tutor, "broken", 1, [skill]).status() == 400
+    }
   })
 }
