@@ -1,3 +1,4 @@
+import ./lessons { Lesson }
 import ./samples { add_words, course_with, skills }
 
 fn small_course() -> Course {
@@ -143,4 +144,91 @@ test "the report finds the words that a passage was built from" (
   expect report.pieces.map(piece => piece.text) == pieces
   expect report.words.map(word => (word.spelling, Int(word.count)))
     == Set.of(spellings).map(spelling => (spelling, spellings.count(it => it == spelling)))
+}
+
+table Hyphen | written: Str {
+  keyboard   | "-"
+  typeset    | "\u{2010}"
+  soft       | "\u{AD}"
+}
+
+table Blanks | written: Str {
+  nothing    | ""
+  space      | " "
+  tab        | "\t"
+  several    | "\t  \t "
+}
+
+table LineEnding | written: Str {
+  lf             | "\n"
+  cr_lf          | "\r\n"
+  cr             | "\r"
+}
+
+data Break { hyphen: Hyphen, before: Blanks, ending: LineEnding, after: Blanks }
+
+fn Break.written(self) -> Text {
+  "{@hyphen.written}{@before.written}{@ending.written}{@after.written}"
+}
+
+// A word of each kind, with a bar wherever it can be broken.
+table Breakable  | barred: Str {
+  readable       | "C|a|t"
+  taught_whole   | "t|h|e"
+  needs_teaching | "s|H|i|p"
+  soft_hyphen    | "s\u{AD}|h|i|p"
+  unlisted       | "c|a|f|e\u{301}|s"
+  apostrophe     | "t|h|e|y’r|e"
+  number         | "2|½|n|d"
+  unlistable     | "X\u{301}|a\u{AD}|b"
+}
+
+type FewBreaks = List<Break?> where 1 <= it.size <= 4
+data Broken { word: Breakable, is_long: Bool, breaks: FewBreaks, then: Gap }
+
+// Returns the word cut at each place where it can be broken. A long "cat" has just as many letters
+// as a listed word may have, and a long "ship" has too many.
+fn Broken.parts(self) -> List<Text> {
+  barred = List.filled(if @is_long { 16 } else { 1 }, @word.barred).join("|")
+  barred.split('|').map(part => copy part)
+}
+
+test "breaking words changes nothing in the report but the pieces' text" (built: List<Broken>) {
+  var course = small_course()
+  add_words(edit course, "cat".repeat(16) + "=K.AE.T" + ".K.AE.T".repeat(15))
+  course.lessons.put("sh", Lesson { title: "sh", position: 1, teaches: skills("sh=SH").keys() })
+  known = skills("a=AE c=K i=IH p=P t=T the")
+
+  // `breaks` says what follows so many bytes of the whole passage.
+  var whole = "", broken = "", breaks = Map<Int, Text>()
+  for word in built {
+    for at, part in word.parts() {
+      if at > 0 and word.breaks[at % word.breaks.size] is some(added) {
+        breaks[whole.size] = added.written()
+        broken += added.written()
+      }
+
+      whole += part
+      broken += part
+    }
+
+    whole += word.then.written
+    broken += word.then.written
+  }
+
+  var expected = assess(course, known, whole), done = 0
+  for edit piece in expected.pieces {
+    var text = ""
+    for c in piece.text.chars {
+      done += c.utf8_size()
+      text.push_char(c)
+      if breaks.get(done) is some(added) { text += added }
+    }
+
+    piece.text = text
+  }
+
+  report = assess(course, known, broken)
+  expect report == expected
+  expect report.pieces.map(piece => piece.text).join("") == broken
 }

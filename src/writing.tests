@@ -58,6 +58,49 @@ test "spaces, dashes and brackets always part two words" {
   }
 }
 
+// Returns every text of up to that many of the characters.
+fn texts_from(characters: Str, most: Int) -> List<Text> {
+  var found: List<Text> = [""]
+  if most == 0 { return found }
+  for rest in texts_from(characters, most - 1) {
+    for c in characters.chars { found.push("{c}{rest}") }
+  }
+
+  found
+}
+
+test "of all the short runs of dashes and spaces, just the breaks join two words" {
+  var breaks = Set<Text>()
+  for hyphen in "-\u{2010}\u{AD}".chars {
+    for before in texts_from(" \t", 3) {
+      for ending in ["\n", "\r\n", "\r"] {
+        for after in texts_from(" \t", 3) { breaks.add("{hyphen}{before}{ending}{after}") }
+      }
+    }
+  }
+
+  for between in texts_from("-\u{2010}\u{AD}\u{2011} \t\u{A0}\r\n\u{C}", 5) {
+    // Soft hyphens belong to the letter before them, so a break may come after some.
+    var rest = between[..]
+    while not breaks.has(rest) and rest.strip_prefix("\u{AD}") is some(shorter) { rest = shorter }
+
+    passage = "a{between}b"
+    expect (words_in(passage) == passage) == (rest.is_empty() or breaks.has(rest))
+    expect (spelling_of(passage) is not none) == rest.is_empty()
+  }
+}
+
+test "a break has a letter or a number on each side" {
+  line_end = each("-\n", "\u{2010}\r", "\u{AD}\r\n")
+  for before in ["", "a ", "a.", "a'", "aʼ", "a\u{200B}", " \u{301}"] {
+    expect words_in("{before}{line_end}b") == words_in("{before} b")
+  }
+
+  for after in ["", "'b", "ʼb", "(b", "\u{301}b", "\u{AD}b", "{line_end}b"] {
+    expect words_in("a{line_end}{after}") == words_in("a{line_end}.{after}")
+  }
+}
+
 test "a spelling is its own spelling, whichever letter it has and wherever" {
   (before, after) = (each("", "a"), each("", "\u{301}", "\u{AD}\u{301}"))
   for c in characters_with("Alphabetic") {
