@@ -1,17 +1,25 @@
 # Notes
 
+## Open questions about the spec
+
+- **May a break come after a soft hyphen, or another invisible character?** Here, yes, since those
+  belong to the letter before them, as its accents do. So "leg", a soft hyphen, "-", a line ending and
+  "end" are one word, though that's two hyphens. Parting them would let "legend" pass as two easy words.
+
 ## Rules that must always hold
 
 1. I'm never told that I can read a word unless I was taught it whole, or was taught every pattern
    in it with the sounds that it has in that word.
 2. A word that isn't on the list is marked unknown, and is never guessed at.
-3. The marked pieces join back into exactly the passage that I sent.
+3. The marked pieces join back into exactly the passage that I sent, breaks and all.
 4. The share is the part of the passage's words that I can read, and is 100% only if I can read
    them all.
 5. No other lesson would unlock more of the passage than the one that I'm told to take next.
 6. Only a tutor changes the course or what I've been taught, and editing a lesson never credits me
    with something that I wasn't taught.
 7. Only I and the tutors can see what I've been taught.
+8. Breaking a word across lines never changes my share, my words and their verdicts, what I need to
+   be taught, or my next lesson.
 
 ## Other rules
 
@@ -37,10 +45,15 @@
   the letters that it changed, or on the suffix if it dropped an e.
 - A word with several pronunciations needs them all, unless it's taught whole. It's marked by the first
   that the student can't read yet.
-- Words are runs of letters and numbers, with apostrophes between them. Hyphens part words, and soft
-  hyphens don't. Case, curly apostrophes and the way an accent is encoded don't matter. Numbers such
-  as 2, ½ and Ⅳ, and words with a ligature such as "ﬁ" or a footnote's ², are unknown unless they're
-  listed.
+- Words are runs of letters and numbers, with apostrophes or breaks between them. Other hyphens part
+  words, and soft hyphens don't. Case, curly apostrophes and the way an accent is encoded don't matter.
+  Numbers such as 2, ½ and Ⅳ, and words with a ligature such as "ﬁ" or a footnote's ², are unknown
+  unless they're listed.
+- A break is one hyphen (-, U+2010 or a soft hyphen), any spaces and tabs, one line ending (LF, CR LF or
+  CR), and any spaces and tabs. It comes straight after a letter or number with its accents, and straight
+  before another, so never beside an apostrophe. Its two sides are always one word.
+- A break is no part of a spelling, even an unknown word's, and doesn't count toward the 48 letters. In
+  the pieces it stays with the letter before it. The course's routes refuse a spelling that has one.
 - Symbols such as &, $ and % aren't words, so a passage that has them can be 100% readable.
 - ‘, ‛, ´, ′, ＇ and a backtick count as apostrophes between two letters.
 - Case is changed a letter at a time, so "STRASSE" isn't "straße", nor "ΟΔΟΣ" "οδος". A letter whose

@@ -49,6 +49,11 @@ It prints:
 | `words` | Each different word's `spelling`, `count`, `verdict` and `needs`. |
 | `pieces` | The passage, cut up. Each piece has its `text` and a `mark`: `taught`, `taught_whole`, `needs_teaching`, `unknown` or `between_words`. Where they apply, it has its `word` (a place in `words`), `sounds` and `needs`. |
 
+A word that's hyphenated at the end of a line is one word, and the break stays in the piece of the
+letter before it. The text can't say whether that hyphen was the printer's or the author's, so the two
+sides are always joined. "Well-fed", broken at its hyphen, is "wellfed", which is unknown unless it's
+listed.
+
 ## Routes
 
 Bodies are JSON, and callers send the token from `/join` or `/login` as a bearer token. Anyone may
@@ -121,7 +126,8 @@ Checked on every call:
 
 Only tested:
 
-- Finding a passage's words and their spellings, and which accents belong to a letter.
+- Finding a passage's words, their breaks and their spellings, and which accents belong to a letter.
+- That breaking words across lines changes nothing in the report but the pieces' text.
 - That the best split is chosen. On generated words of up to six letters, it's compared with the best
   of every possible split, counting unexplained letters and sounds, then patterns, then ties.
 - Finding suffixes, which is compared with adding each suffix to each word of a generated list, and

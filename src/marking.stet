@@ -64,14 +64,14 @@ spec fn lines_up(written: [u8], parts: [Part]) -> Bool {
   writing.letter_count(written) == parts.sum(part => part.letters.char_count())
 }
 
-// So the `if` in `marks_parts` leaves out no word that has a spelling.
+// So the `if` in `marks_parts` leaves out no word that has a spelling, even if it's broken.
 pub proof fn a_word_lines_up_with_its_split(
   written: Str,
   spelling: Text,
   parts: [Part],
   pronunciation: Str,
 ) {
-  require writing.spelling_of(written) == spelling,
+  require writing.spelling_of(writing.without_breaks(written)) == spelling,
     split.is_faithful(parts, spelling, pronunciation)
   claim lines_up(written, parts)
 

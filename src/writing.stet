@@ -32,7 +32,23 @@ fn joins_letter(c: Char) -> Bool {
   unicode.category(c) is :nonspacing_mark | :spacing_mark | :enclosing_mark | :format
 }
 
-// How many letters a reader sees. The first character always begins one.
+// Returns the size in bytes of the first character and whatever joins it.
+fn accented_size(text: Str) -> Size {
+  var size = 0
+  for c in text.chars {
+    if size > 0 and not joins_letter(c) { break }
+    size += c.utf8_size()
+  }
+
+  size
+}
+
+// A break is a hyphen and a line ending in the middle of a word, as `after_break` finds it.
+fn may_be_in_break(c: Char) -> Bool { c is '-' | '\u{2010}' | '\u{AD}' | ' ' | '\t' | '\r' | '\n' }
+
+fn trails_letter(c: Char) -> Bool { may_be_in_break(c) or joins_letter(c) }
+
+// How many letters a reader sees in a word. The first character always begins one.
 pub spec fn letter_count(text: [u8]) -> Int {
   points = utf8_chars(text)
   points.count(begins_letter) + if starts_at_letter(text) { 0 } else { 1 }
@@ -44,10 +60,10 @@ spec fn starts_at_letter(text: [u8]) -> Bool {
 }
 
 spec fn begins_letter(point: Int) -> Bool {
-  0 <= point <= 0x10FFFF and Char.of(u32(point)) is some(c) and not joins_letter(c)
+  0 <= point <= 0x10FFFF and Char.of(u32(point)) is some(c) and not trails_letter(c)
 }
 
-// Returns the size in bytes of the first character and whatever joins it.
+// Returns the size in bytes of a word's first letter, with its accents and any break after it.
 fn letter_size(text: Str) -> Size {
   claim text.bytes.is_boundary(result) and starts_at_letter(text.bytes[result..])
   claim letter_count(text.bytes[..result]) == min(1, text.size)
@@ -58,7 +74,7 @@ fn letter_size(text: Str) -> Size {
     invariant letter_count(text.bytes[..size]) == min(1, size)
 
     prove utf8_chars(text.bytes[size..]).first() == Int(c)
-    if size > 0 and not joins_letter(c) { break }
+    if size > 0 and not trails_letter(c) { break }
     prove utf8_chars(text.bytes[size..size + c.utf8_size()]) == [Int(c)]
     proof utf8_chars_cut(text.bytes[..size + c.utf8_size()], size)
     size += c.utf8_size()
@@ -74,7 +90,7 @@ proof fn letters_add_up(text: [u8], at: Int) {
   utf8_chars_cut(text, at)
 }
 
-// Returns the size in bytes of the first `count` letters.
+// Returns the size in bytes of a word's first `count` letters.
 pub fn letters_size(text: Str, count: Size) -> Size {
   claim text.bytes.is_boundary(result)
   claim letter_count(text.bytes[..result]) == min(count, letter_count(text))
@@ -97,13 +113,13 @@ fn starts_word(text: Str) -> Bool {
   text.bytes.decode_char(0) is some((c, _)) and is_letter_or_number(c) and not is_apostrophe(c)
 }
 
-// Returns the size in bytes of the word that the text begins with, or 0 if there's none. An
-// apostrophe is part of a word only between two letters, since elsewhere it may be a quotation
-// mark.
-fn word_size(text: Str) -> Size {
+// Returns the size in bytes of the word that the text begins with, as far as its first break, or 0
+// if there's no word. An apostrophe is part of a word only between two letters, since elsewhere it
+// may be a quotation mark.
+fn unbroken_size(text: Str) -> Size {
   var size = 0
   while text.bytes.decode_char(size) is some((c, _)) {
-    end = size + letter_size(text[size..])
+    end = size + accented_size(text[size..])
     is_inside = if is_apostrophe(c) {
       size > 0 and starts_word(text[end..])
     } else {
@@ -117,16 +133,74 @@ fn word_size(text: Str) -> Size {
   size
 }
 
+// Returns the size in bytes of the word that the text begins with, breaks and all.
+fn word_size(text: Str) -> Size {
+  var size = unbroken_size(text)
+  while after_break(text[..size], text[size..]) is some(rest) {
+    size = text.size - rest.size + unbroken_size(rest)
+  }
+
+  size
+}
+
+const blanks = ascii_set(" \t")
+
+// If these letters stop at a break, returns the rest of the text from the word's next letter on.
+fn after_break(letters: Str, rest: Str) -> Str? {
+  after_hyphen = rest.strip_prefix("-")
+    else rest.strip_prefix("\u{2010}")
+    else if letters.ends_with("\u{AD}") { rest } else { return none }
+
+  line_end = after_hyphen.trim_start_chars(blanks)
+  next_line =
+    line_end.strip_prefix("\r\n") else line_end.strip_prefix("\r") else line_end.strip_prefix("\n")
+
+  next = (try next_line).trim_start_chars(blanks)
+  if starts_word(next) { next } else { none }
+}
+
+proof fn counts_next_char(text: Str, c: Char) {
+  claim letter_count(text.bytes + utf8_of(Int(c)))
+    == letter_count(text) + if text.is_empty() or not trails_letter(c) { 1 } else { 0 }
+
+  utf8_push(text, Int(c))
+}
+
+// Returns a word as it would be written on one line.
+pub fn without_breaks(word: Str) -> Text {
+  claim letter_count(result) == letter_count(word)
+
+  var whole = "", size = 0
+  for c in word.chars {
+    invariant word.bytes.is_boundary(size) and _rest.bytes == word.bytes[size..]
+    invariant letter_count(whole) == letter_count(word.bytes[..size])
+    invariant whole.is_empty() == (size == 0)
+
+    proof counts_next_char(whole, c)
+    proof counts_next_char(word[..size], c)
+    prove word.bytes[..size + c.utf8_size()] == word.bytes[..size] + utf8_of(Int(c))
+    size += c.utf8_size()
+    ends_line = word.get(size) is some(next) and next.is_space()
+    is_in_break = may_be_in_break(c) and (c != '\u{AD}' or ends_line)
+    if whole.is_empty() or not is_in_break { whole.push_char(c) }
+  }
+
+  prove word.bytes[..size] == word.bytes
+  whole
+}
+
 // A word, or what stands between two words.
 pub data Segment { text: Str, is_word: Bool }
 
 // Returns what to look up on the word list, or none if this isn't a word. A word that has no
-// spelling is left as it's written. It can't be on the list, so it will be unknown.
+// spelling is left as it's written, less its breaks. It can't be on the list, so it will be
+// unknown.
 pub fn Segment.spelling(self) -> Text? {
   claim (result is not none) == @is_word
 
   if not @is_word { return none }
-  spelling_of(@text) else copy @text
+  whole = without_breaks(@text)
+  spelling_of(whole) else whole
 }
 
 pub spec fn joined(segments: [Segment]) -> [u8] { segments.flat_map(segment => segment.text.bytes) }
@@ -150,7 +224,7 @@ pub fn segments(passage: Str) -> List<Segment> {
 // Returns the size in bytes of what comes before the text's first word.
 fn gap_size(text: Str) -> Size {
   var size = 0
-  while size < text.size and not starts_word(text[size..]) { size += letter_size(text[size..]) }
+  while size < text.size and not starts_word(text[size..]) { size += accented_size(text[size..]) }
   size
 }
 
@@ -169,11 +243,11 @@ proof fn one_more_char(text: Str, c: Char) {
 }
 
 // Returns the spelling, which has one character for each written letter. Returns none unless the
-// text is one word that the list could hold.
+// text is one word that the list could hold, so it can't have a break.
 pub fn spelling_of(written: Str) -> Spelling? {
   claim if result is some(spelling) { spelling.char_count() == letter_count(written) }
 
-  if written.is_empty() or word_size(written) != written.size { return none }
+  if written.is_empty() or unbroken_size(written) != written.size { return none }
   var spelling = "", rest = written
   for _ in 0..max_letters {
     invariant spelling.char_count() + letter_count(rest) == letter_count(written)
