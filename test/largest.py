@@ -121,6 +121,15 @@ try:
     assert check(student, "accents", "a" + "\u0301\u0323" * (PASSAGE_BYTES // 4 - 1))["share"]["unknown"] == 1
     assert check(student, "escapes", "\x01" * PASSAGE_BYTES)["share"]["percent"] is None
 
+    # A break after every letter, and the longest ones, with and without a letter to follow.
+    broken = ["-\n".join(word) for word in long_words[:PASSAGE_BYTES // (3 * 48)]]
+    assert check(student, "broken words", " ".join(broken))["share"]["needs_teaching"] == len(broken)
+    [word] = check(student, "one broken word", "-\n".join("a" * (PASSAGE_BYTES // 3)))["words"]
+    assert (word["spelling"], word["verdict"]) == ("a" * (PASSAGE_BYTES // 3), "unknown")
+    blanks = " " * (PASSAGE_BYTES // 2 - 3)
+    assert check(student, "one break", f"a-{blanks}\n{blanks}b")["share"]["words"] == 1
+    assert check(student, "nearly a break", f"a-{blanks}\n{blanks}(b)")["share"]["words"] == 2
+
     call(tutor, "PUT", f"/students/{ann['id']}/lessons/l499")
     with ThreadPoolExecutor(4) as pool:
         for report in pool.map(lambda _: check(student, "four at once", short), range(4)):
