@@ -39,6 +39,17 @@ It prints:
     {"id":"digraphs","title":"Two letters, one sound","unlocks":2,"words":["duck","ship"]}
     "The du[ck] was ho[pp]ing on a [sh]ip, Zed."
 
+## Running it
+
+- **Set a memory limit,** as in `STET_MEMORY=2G`. Otherwise the limit is all that the container or the
+  machine has, and replies that clients never read can hold a quarter of it.
+- **To get a new head tutor,** restart with a new `HEAD_TUTOR` and `HEAD_TUTOR_PASSWORD`. The name can't
+  be a member's, or one that `HEAD_TUTOR` has had before. Any earlier head tutor keeps the role.
+- **A student who forgets their password** joins again under a new name. A tutor finds both ids in
+  `GET /members`, reads the old account's `GET /students/:student/lessons`, and records those lessons
+  for the new one. That credits each lesson as it is now, so first teach anything that's been added to
+  it since. The old account and its record stay.
+
 ## The report
 
 | Field | Has |
