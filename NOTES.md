@@ -2,9 +2,11 @@
 
 ## Open questions about the spec
 
-- **May a break come after a soft hyphen, or another invisible character?** Here, yes, since those
-  belong to the letter before them, as its accents do. So "leg", a soft hyphen, "-", a line ending and
-  "end" are one word, though that's two hyphens. Parting them would let "legend" pass as two easy words.
+- **What if 1,000 ready words won't fit in the 1 MB that `POST /words` takes?** Here `ready` stops at the
+  last one that fits, so that it can still be sent unchanged. That takes words of hundreds of bytes of
+  sounds, with many quotes or backslashes in them. The alternative is to let `POST /words` take 2 MB.
+- **Does a word have drafts when the word list is full?** Here, yes, and listing them gets the usual 409
+  until a tutor makes room. "One that the list can't hold" is read as being about the word itself.
 
 ## Rules that must always hold
 
@@ -20,6 +22,11 @@
 7. Only I and the tutors can see what I've been taught.
 8. Breaking a word across lines never changes my share, my words and their verdicts, what I need to
    be taught, or my next lesson.
+9. If a tutor lists a draft, and changes nothing else, the word is split with the very base, suffix and
+   rule that the draft named.
+10. Neither drafts nor suffix settings change my report. A word stays unknown until a tutor lists it.
+11. Drafting gives as `unknown` just the words that a check calls unknown, so `ready` never offers to
+    replace a listed word.
 
 ## Other rules
 
@@ -52,6 +59,7 @@
 - A break is one hyphen (-, U+2010 or a soft hyphen), any spaces and tabs, one line ending (LF, CR LF or
   CR), and any spaces and tabs. It comes straight after a letter or number with its accents, and straight
   before another, so never beside an apostrophe. Its two sides are always one word.
+- A break may follow a soft hyphen, or another invisible character that belongs to the letter before it.
 - A break is no part of a spelling, even an unknown word's, and doesn't count toward the 48 letters. In
   the pieces it stays with the letter before it. The course's routes refuse a spelling that has one.
 - Symbols such as &, $ and % aren't words, so a passage that has them can be 100% readable.
@@ -63,6 +71,15 @@
   deleted. Recording it again replaces that copy.
 - A lesson can teach only words and patterns that are in the course, and those can't be removed
   while it does. Lessons at the same position go by id.
+- A suffix's setting says which of its sounds it takes after a base's last sound. The suffix and those
+  sounds have to be in the course, and can't be removed while the setting uses them. A setting needs both
+  `after` and `otherwise`.
+- A draft is a pronunciation with which an unknown word would be split as a listed base and one suffix.
+  That base may have suffixes of its own. A spelling that can't be listed has no drafts, and no draft has
+  more than 48 sounds.
+- A draft is left out if its suffix's setting gives another sound, or if it uses no rule though its base
+  should have doubled. Both are asked of the split that the word would really get, so those sounds aren't
+  then drafted from a second base. Only the letters a to z count as consonants.
 - A batch of words or patterns is saved whole or not at all, and can't name the same one twice.
 - One server has one course. Its tutors share it, and see every student.
 - Anyone may join, under any free name. Passwords aren't changed or reset.
@@ -70,7 +87,8 @@
   even the last one may leave.
 - The limits are 100,000 bytes in a passage; 250,000 words, 5,000 to a batch, each of up to 48
   letters and 4 pronunciations of 48 sounds; 5,000 groups of up to 8 letters, each with 16
-  alternatives; 500 lessons of 200 items; and 1,000 lessons in a record. A body may be 1 MB for
-  words, and 64 KiB for the rest of the course.
-- Checks take turns once 450,000 bytes of passages are being checked, or 200,000 for one member. One
-  that has waited 20 seconds gets 429 `busy`. A member's 17th request at once gets 429 too.
+  alternatives; 100 keys in a setting's `after`; 500 lessons of 200 items; and 1,000 lessons in a record.
+  A body may be 1 MB for words, 512,000 bytes for a setting, and 64 KiB for the rest of the course.
+- Checks and drafts share one queue, and take turns once 450,000 bytes of passages are being read, or
+  200,000 for one member. One that has waited 20 seconds gets 429 `busy`. A member's 17th request at once
+  gets 429 too.
