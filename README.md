@@ -83,8 +83,9 @@ join, as a student. `:student` is a member's id, or `me`. sample/ has examples o
 | A tutor | `POST /patterns` | `{patterns: [{letters, sounds}]}` sets all that those letters can say |
 | A tutor | `DELETE /patterns/:letters` | |
 | A tutor | `PUT /suffix-rules/:rule` | `{suffixes}`, for `double_consonant`, `drop_e` or `y_to_i` |
+| A tutor | `PUT`, `DELETE /suffix-sounds/:suffix` | `{after, otherwise}` sets what the suffix says after a base's last sound |
 | A tutor | `PUT`, `DELETE /lessons/:lesson` | `{title, position, teaches}`. The id is up to 64 of a-z, 0-9 and `-`. |
-| A tutor | `GET /lessons`, `/suffix-rules` | |
+| A tutor | `GET /lessons`, `/suffix-rules`, `/suffix-sounds` | |
 | A tutor | `GET /words`, `/patterns`, `/members` | In pages, by `?limit=` and `?from=` the last page's `next` |
 | The head tutor | `PUT`, `DELETE /tutors/:member` | Appoints or dismisses a tutor, by id |
 

@@ -2,7 +2,7 @@
 import server/store
 import ./lessons { Lesson, Skill }
 import ./patterns { Pattern, SuffixRule }
-import ./sounds { Pronunciation, Sounds }
+import ./sounds { Pronunciation, Sounds, Symbol }
 import ./writing { Spelling }
 
 // "read" and "wind" each have two.
@@ -19,11 +19,17 @@ pub data Letters { sounds: SoundChoices }
 // The suffixes that a rule covers, each written like "-ing".
 pub data RuleUse { suffixes: List<Text> }
 
+pub type SoundsAfter = Map<Symbol, Sounds> where it.size <= 100, "must have at most 100 keys"
+
+// What a suffix says after each last sound of a base. Only drafts use it, and splits never do.
+pub data SuffixSetting { after: SoundsAfter, otherwise: Sounds }
+
 pub data Course {
   words: store.Table<Spelling, Word> = store.Table(),
-  patterns: store.Table<Text, Letters> = store.Table(),      // by their letters
-  suffix_rules: store.Table<Text, RuleUse> = store.Table(),  // by the rule's name
-  lessons: store.Table<Text, Lesson> = store.Table(),        // by their ids
+  patterns: store.Table<Text, Letters> = store.Table(),             // by their letters
+  suffix_rules: store.Table<Text, RuleUse> = store.Table(),         // by the rule's name
+  lessons: store.Table<Text, Lesson> = store.Table(),               // by their ids
+  suffix_sounds: store.Table<Text, SuffixSetting> = store.Table(),  // by the suffix, like "-ed"
 }
 
 pub Course is store.Tables
@@ -40,6 +46,12 @@ pub fn Course.has_pattern(self, pattern: Pattern) -> Bool {
 pub fn Course.suffixes_for(self, rule: SuffixRule) -> List<Text> {
   row = @suffix_rules.get(rule.name) else return []
   row.suffixes
+}
+
+// Whether the suffix is in the course, with every sound that the setting gives it.
+pub fn Course.has_sounds_of(self, suffix: Str, setting: SuffixSetting) -> Bool {
+  row = @patterns.get(suffix) else return false
+  row.sounds.has(setting.otherwise) and setting.after.all((_, said) => row.sounds.has(said))
 }
 
 pub fn Course.has_skill(self, skill: Skill) -> Bool {

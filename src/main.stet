@@ -19,6 +19,7 @@ import ./routes/passages
 import ./routes/patterns
 import ./routes/students
 import ./routes/suffix_rules
+import ./routes/suffix_sounds
 import ./routes/words
 import ./state { database, head_tutor_role, tutor_role }
 
@@ -33,6 +34,7 @@ fn add_routes(edit router: http.Router<Text>) {
   words.add_routes(edit router)
   patterns.add_routes(edit router)
   suffix_rules.add_routes(edit router)
+  suffix_sounds.add_routes(edit router)
   lessons.add_routes(edit router)
   students.add_routes(edit router)
   passages.add_routes(edit router)

@@ -420,6 +420,8 @@ fn set_up_student(name: Str) -> Customer {
   (head, (student, id), spare) = (log_in("head"), enroll(name), log_in(name))
   add_ship_course(head)
   _ = head.put("/suffix-rules/drop_e", `{"suffixes":["-ing"]}`)
+  _ = head.post("/patterns", s_or_z)
+  _ = head.put("/suffix-sounds/-s", s_setting)
   _ = head.put("/students/{id}/lessons/ip", "")
   _ = student.get("/students/{id}/lessons")
   _ = check(student, "{name} has a ship", id)
@@ -429,7 +431,7 @@ fn set_up_student(name: Str) -> Customer {
     staff: [head],
     staff_only: [
       "/words/*", "/patterns/*", "/suffix-rules/*", "/lessons/*", "/members", "/tutors/*",
-      "/students/:student/lessons/:lesson",
+      "/students/:student/lessons/:lesson", "/suffix-sounds/*",
     ],
   }
 }
@@ -613,5 +615,119 @@ test "the course's routes refuse a spelling that has a break" with scenarios {
     for skill in [`{"whole_word":"leg-\nend"}`, `{"pattern":{"letters":"s-\nh","sounds":"SH"}}`] {
       expect put_lesson(tutor, "broken", 1, [skill]).status() == 400
     }
+  })
+}
+
+const s_or_z = `{"patterns":[{"letters":"-s","sounds":["S","Z"]}]}`
+const s_setting = `{"after":{"P":"S","T":"S"},"otherwise":"Z"}`
+const sample_settings = embed "../sample/suffix-sounds/"
+
+fn add_sample_settings(tutor: TestClient) {
+  for (file, body) in sample_settings {
+    expect tutor.put("/suffix-sounds/-{file.trim_suffix(".json")}", body.utf8_lossy()).status()
+      == 200
+  }
+}
+
+test "suffix settings survive a restart, and can be replaced and deleted" with scenarios {
+  with_server(() => {
+    (tutor, ann) = (log_in("head"), sign_up("ann"))
+    add_sample_course(tutor)
+    expect tutor.get("/suffix-sounds").body == `{"items":[]}`
+    expect tutor.put("/suffix-sounds/-S", `{"after":{"B":"Z"},"otherwise":"S"}`).body
+      == `{"suffix":"-s","after":{"B":"Z"},"otherwise":"S"}`
+    add_sample_settings(tutor)
+
+    expect ann.get("/suffix-sounds").status() == 403
+    expect ann.put("/suffix-sounds/-s", s_setting).status() == 403
+    expect ann.delete("/suffix-sounds/-s").status() == 403
+
+    kill()
+    start([])
+    ed = `{"suffix":"-ed","after":{"T":"IH D","D":"IH D","P":"T","K":"T","F":"T","S":"T","SH":"T","CH":"T","TH":"T"},"otherwise":"D"}`
+    s = `{"suffix":"-s","after":{"P":"S","T":"S","K":"S","F":"S","TH":"S"},"otherwise":"Z"}`
+    expect tutor.get("/suffix-sounds").json_at("items") == "[{ed},{s}]"
+
+    expect tutor.delete("/suffix-sounds/-s").status() == 204
+    for suffix in ["-s", "ed", "-"] {
+      expect tutor.delete("/suffix-sounds/{suffix}").status() == 404
+    }
+
+    expect tutor.get("/suffix-sounds").json_at("items") == "[{ed}]"
+  })
+}
+
+fn setting_with_keys(count: Size) -> Text {
+  `{"after":{` + List.filled_by(count, i => "\"K{i}\":\"S\"").join(",") + `},"otherwise":"Z"}`
+}
+
+test "a bad suffix setting changes nothing" with scenarios {
+  with_server(() => {
+    tutor = log_in("head")
+    add_sample_course(tutor)
+    add_sample_settings(tutor)
+    before = tutor.get("/suffix-sounds").body
+
+    for (suffix, said) in [("-ly", "L IY"), ("sh", "SH"), ("-", "S"), ("-abcdefghi", "S")] {
+      body = `{"after":{},"otherwise":"` + said + `"}`
+      expect tutor.put("/suffix-sounds/{suffix}", body).status() == 400
+    }
+
+    for bad in [
+      `{"after":{},"otherwise":"IH Z"}`,
+      `{"after":{},"otherwise":""}`,
+      `{"after":{"T":"S","S":"IH Z"},"otherwise":"Z"}`,
+      `{"after":{"K S":"S"},"otherwise":"Z"}`,
+      `{"after":{"":"S"},"otherwise":"Z"}`,
+      `{"after":{"T":"S","T":"Z"},"otherwise":"Z"}`,
+      `{"after":{}}`,
+      `{"otherwise":"Z"}`,
+    ] {
+      expect tutor.put("/suffix-sounds/-s", bad).status() == 400
+    }
+
+    expect tutor.put("/suffix-sounds/-s", setting_with_keys(101)).status() == 400
+    expect tutor.post("/patterns", `{"patterns":[{"letters":"-s","sounds":["S"]}]}`).status() == 409
+    expect tutor.delete("/patterns/-s").status() == 409
+    expect tutor.get("/suffix-sounds").body == before
+
+    expect tutor.put("/suffix-sounds/-s", setting_with_keys(100)).status() == 200
+    expect tutor.put("/suffix-sounds/-s", setting_with_keys(0)).status() == 200
+  })
+}
+
+test "a suffix keeps the sounds that its setting uses, though no lesson teaches them"
+    with scenarios {
+  with_server(() => {
+    tutor = log_in("head")
+    _ = tutor.post("/patterns", `{"patterns":[{"letters":"-s","sounds":["S","Z","IH Z"]}]}`)
+    expect tutor.put("/suffix-sounds/-s", s_setting).status() == 200
+    for left in [`["S","IH Z"]`, `["Z","IH Z"]`] {
+      expect tutor.post("/patterns", `{"patterns":[{"letters":"-s","sounds":` + left + "}]}")
+          .status()
+        == 409
+    }
+
+    expect tutor.delete("/patterns/-s").status() == 409
+    expect tutor.post("/patterns", s_or_z).status() == 200
+    _ = tutor.delete("/suffix-sounds/-s")
+    expect tutor.delete("/patterns/-s").status() == 204
+  })
+}
+
+test "when one tutor deletes a suffix as another sets its sounds, only one succeeds"
+    with scenarios {
+  with_server(() => {
+    tutor = log_in("head")
+    _ = tutor.post("/patterns", s_or_z)
+    statuses = simulate(only: [], () => tasks.map_index(2, i => {
+      if i == 0 {
+        tutor.delete("/patterns/-s").status()
+      } else {
+        tutor.put("/suffix-sounds/-s", s_setting).status()
+      }
+    }))
+
+    expect statuses == [204, 400] or statuses == [409, 200]
   })
 }

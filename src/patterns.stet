@@ -29,6 +29,11 @@ pub fn letters_of(written: Str) -> Text? {
   plain_letters(written)
 }
 
+// Returns a suffix's letters as the course keeps them, or none if they aren't written like "-ing".
+pub fn suffix_of(written: Str) -> Text? {
+  if is_suffix(written) { letters_of(written) } else { none }
+}
+
 fn plain_letters(written: Str) -> Text? {
   // They're read as the middle of a word, so that they can begin or end with an apostrophe.
   word = try writing.spelling_of("x{written}x")

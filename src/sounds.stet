@@ -4,6 +4,8 @@
 pub const max_sounds = 48
 const max_symbol_bytes = 16
 
+pub type Symbol = Text where is_symbol(it), "must be one symbol"
+
 // The empty text is the sound of a silent letter.
 pub type Sounds = Text
   where is_well_formed(it), "must be up to 48 symbols with one space between them"

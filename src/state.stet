@@ -30,13 +30,15 @@ pub State is saved_state.Stored {
 
   fn rules(before: State, after: State, edit tx: Tx) {
     // A new table won't compile until it's listed here.
-    State { course: Course { words, patterns, suffix_rules, lessons }, taught } = after
+    State { course: Course { words, patterns, suffix_rules, lessons, suffix_sounds }, taught } =
+      after
 
     is_tutor = tx.role >= tutor_role
     by_tutor = words.all_changes(before.course.words, (_, _, _) => is_tutor)
       and patterns.all_changes(before.course.patterns, (_, _, _) => is_tutor)
       and suffix_rules.all_changes(before.course.suffix_rules, (_, _, _) => is_tutor)
       and lessons.all_changes(before.course.lessons, (_, _, _) => is_tutor)
+      and suffix_sounds.all_changes(before.course.suffix_sounds, (_, _, _) => is_tutor)
     kept_by_tutor = tx.keeps_rule("only a tutor changes the course", by_tutor)
     proved require kept_by_tutor
 
@@ -62,6 +64,12 @@ pub State is saved_state.Stored {
       "a lesson teaches only what's in the course",
       lessons_are_covered(before.course, after.course),
       message: "A lesson teaches that, so change the lesson first.",
+    )
+
+    tx.guard_rule(
+      "a suffix's setting uses only sounds that the suffix has",
+      settings_are_covered(before.course, after.course),
+      message: "A suffix's setting uses that sound, so change the setting first.",
     )
 
     // A student's rows are removed in their own name when they leave.
@@ -108,4 +116,19 @@ fn lessons_are_covered(before: Course, after: Course) -> Bool {
   } else {
     after.lessons.all().values().all(lesson => lesson.teaches.all(skill => after.has_skill(skill)))
   }
+}
+
+fn settings_are_covered(before: Course, after: Course) -> Bool {
+  after.suffix_sounds.all_changes(
+    before.suffix_sounds,
+    (suffix, _, _) => covers_setting(after, suffix),
+  )
+    and after.patterns.all_changes(
+      before.patterns,
+      (letters, _, _) => covers_setting(after, letters),
+    )
+}
+
+fn covers_setting(course: Course, suffix: Str) -> Bool {
+  course.suffix_sounds.read(suffix, setting => course.has_sounds_of(suffix, setting)) != false
 }

@@ -1,5 +1,5 @@
 // These tests break the rules in `State.rules` on purpose, which the routes never do.
-import ./course { Letters, RuleUse, Word }
+import ./course { Letters, RuleUse, SuffixSetting, Word }
 import ./lessons { Lesson }
 
 // Returns whether the rules let Ann make this edit, if she has this role.
@@ -19,6 +19,15 @@ test "only a tutor changes the course" {
   covers = RuleUse { suffixes: ["-ed"] }
   expect is_allowed(role, state => state.course.suffix_rules.put("drop_e", covers))
     == (role == tutor_role)
+}
+
+test "only a tutor sets a suffix's sound, and only to one that it has" {
+  (role, said) = (each(0, tutor_role), each("S", "Z"))
+  var before = State {}
+  before.course.patterns.put("-s", Letters { sounds: ["S"] })
+  setting = SuffixSetting { after: Map(), otherwise: said }
+  expect is_allowed(role, before, state => state.course.suffix_sounds.put("-s", setting))
+    == (role == tutor_role and said == "S")
 }
 
 const lesson = Lesson { title: "Doubling", position: 1, teaches: [:suffix_rule(:double_consonant)] }

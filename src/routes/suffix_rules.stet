@@ -30,7 +30,7 @@ data Covered is Json { suffixes: Suffixes }
 fn save(tutor: Staff<Text>, request: Request, rule: SuffixRule, covered: Covered) -> Response {
   var suffixes = List<Text>()
   for at, written in covered.suffixes {
-    suffix = if patterns.is_suffix(written) { patterns.letters_of(written) } else { none }
+    suffix = patterns.suffix_of(written)
     suffixes.push_unique(error.check_field("suffixes[{at}]", suffix, "must be written like -ing"))
   }
 
