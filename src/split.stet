@@ -87,10 +87,16 @@ fn is_silent_e(parts: [Part], at: Size) -> Bool {
 fn is_suffix(part: Part) -> Bool { patterns.is_suffix(part.pattern.letters) }
 
 // How a word is built from another word on the list.
-data Derivation { base: Spelling, base_sounds: Text, suffix: Part, rule: SuffixRule? }
+pub data Derivation { base: Spelling, base_sounds: Text, suffix: Part, rule: SuffixRule? }
 
 fn split_at_suffix(course: Course, spelling: Str, pronunciation: Str) -> List<Part>? {
-  Derivation { base, base_sounds, suffix, rule } = try derivation(course, spelling, pronunciation)
+  if not (try course.words.get(spelling)).may_have_suffix { return none }
+  split_by(course, try derivation(course, spelling, pronunciation))
+}
+
+// Splits the base, and adds the suffix. Returns none if that would drop an e that's heard.
+pub fn split_by(course: Course, take built: Derivation) -> List<Part>? {
+  Derivation { base, base_sounds, suffix, rule } = take built
   var parts = split(course, base, base_sounds)
   change = rule else return parts + [suffix]
 
@@ -113,20 +119,16 @@ fn split_at_suffix(course: Course, spelling: Str, pronunciation: Str) -> List<Pa
   if last.sounds.is_empty() { parts + [ending] } else { none }  // Only a silent e is dropped.
 }
 
+const rules_in_order: List<SuffixRule?> = [none, :double_consonant, :drop_e, :y_to_i]
+
 // Finds a listed word that gives both this word's letters and its sounds when a suffix is added.
 // A suffix that needs no rule comes first, so that "homes" is home and -s, and then a longer one.
-fn derivation(course: Course, spelling: Str, pronunciation: Str) -> Derivation? {
-  if not (try course.words.get(spelling)).may_have_suffix { return none }
+pub fn derivation(course: Course, spelling: Str, pronunciation: Str) -> Derivation? {
   suffixes = suffixes_of(course, spelling)
-  rules: List<SuffixRule?> = [none, :double_consonant, :drop_e, :y_to_i]
-  for rule in rules {
+  for rule in rules_in_order {
     for suffix in suffixes {
       base_sounds = pronunciation.strip_suffix(" {suffix.sounds}") else continue
-      if rule is some(needed) and not course.suffixes_for(needed).has(suffix.pattern.letters) {
-        continue
-      }
-
-      base = undo(rule, spelling.trim_suffix(suffix.letters)) else continue
+      base = base_of(course, spelling, suffix, rule) else continue
       if rule is none and cuts_vowel_team(course, base, base_sounds, suffix.letters) { continue }
       if is_listed(course, base, base_sounds) {
         return Derivation { base, base_sounds, suffix, rule }
@@ -135,6 +137,40 @@ fn derivation(course: Course, spelling: Str, pronunciation: Str) -> Derivation? 
   }
 
   none
+}
+
+// Returns all the sounds for which `derivation` would find a base, each with what it would find. It
+// has to try them in the same order. Some may be more sounds than a word can have.
+pub fn derivations(course: Course, spelling: Str) -> Map<Text, Derivation> {
+  suffixes = suffixes_of(course, spelling)
+  var found = Map<Text, Derivation>()
+  for rule in rules_in_order {
+    for same_letters in suffixes.chunks_by(suffix => suffix.letters.size) {
+      base = base_of(course, spelling, same_letters[0], rule) else continue
+      word = course.words.get(base) else continue
+      for suffix in same_letters {
+        for base_sounds in word.pronunciations {
+          if rule is none and cuts_vowel_team(course, base, base_sounds, suffix.letters) {
+            continue
+          }
+
+          said = "{base_sounds} {suffix.sounds}"
+          if not found.has(said) { found[said] = Derivation { base, base_sounds, suffix, rule } }
+        }
+      }
+    }
+  }
+
+  found
+}
+
+// Returns the letters that would give this word with this suffix and rule, listed or not.
+fn base_of(course: Course, spelling: Str, suffix: Part, rule: SuffixRule?) -> Spelling? {
+  if rule is some(needed) and not course.suffixes_for(needed).has(suffix.pattern.letters) {
+    return none
+  }
+
+  undo(rule, spelling.trim_suffix(suffix.letters))
 }
 
 fn is_listed(course: Course, spelling: Str, pronunciation: Str) -> Bool {

@@ -1,0 +1,70 @@
+// Drafts entries for unknown words that are built from listed ones, for a tutor to read and list.
+import json { Json }
+import ./course { Course }
+import ./patterns { SuffixRule }
+import ./sounds { Pronunciation }
+import ./split { Derivation }
+import ./writing { Spelling }
+
+const max_drafts = 8
+
+// Sounds that a word could be listed with, and how it would then be split.
+pub data Draft { sounds: Pronunciation, base: Spelling, suffix: Text, rule: SuffixRule? }
+pub Draft is Json { writes_null = true }
+
+// Returns an unlisted word's first few drafts, in order of their sounds.
+fn drafts_for(course: Course, spelling: Str) -> List<Draft> {
+  if writing.spelling_of(spelling) is none { return [] }
+
+  var drafts = List<Draft>()
+  var can_drop_e = Map<(Spelling, Text), Bool>()  // for each base and its sounds, since it's slow
+  for entry in split.derivations(course, spelling).entry_list().sorted_by(entry => entry.key[..]) {
+    built = entry.value
+    if goes_against_setting(course, built) or should_have_doubled(course, built) { continue }
+    if built.rule == :drop_e
+        and not can_drop_e.get_or_insert_by(
+          (built.base, built.base_sounds),
+          () => split.split_by(course, built) is not none,
+        ) {
+      continue
+    }
+
+    said = Pronunciation.of(entry.key) else continue
+    if split.derivation(course, spelling, said) != built {
+      panic("a draft isn't built as its word would be")
+    }
+
+    drafts.push(Draft {
+      sounds: said,
+      base: built.base,
+      suffix: built.suffix.pattern.letters,
+      rule: built.rule,
+    })
+
+    if drafts.size == max_drafts { break }
+  }
+
+  drafts
+}
+
+fn goes_against_setting(course: Course, built: Derivation) -> Bool {
+  last = built.base_sounds.words().last() else panic("a listed word has sounds")
+  course.suffix_sounds.read(
+    built.suffix.pattern.letters,
+    setting => (setting.after.get(last) else setting.otherwise) != built.suffix.sounds,
+  ) == true
+}
+
+// "Can" and -ed make "canned", so "caned" isn't drafted from it.
+fn should_have_doubled(course: Course, built: Derivation) -> Bool {
+  built.rule is none
+    and doubles_its_end(built.base)
+    and course.suffixes_for(:double_consonant).has(built.suffix.pattern.letters)
+}
+
+// Whether the word has just one vowel, followed by just one consonant, of a kind that's doubled.
+fn doubles_its_end(spelling: Str) -> Bool {
+  letters = spelling.char_list()
+  vowel = letters.find_where(c => c is 'a' | 'e' | 'i' | 'o' | 'u') else return false
+  letters[vowel + 1..] is [last] and writing.is_consonant(last) and last is not 'w' | 'x' | 'y'
+}
