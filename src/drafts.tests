@@ -1,4 +1,5 @@
-import ./course { RuleUse, SuffixSetting }
+import random
+import ./course { RuleUse, SuffixSetting, Word }
 import ./samples { add_words, course_with }
 
 fn english() -> Course {
@@ -83,4 +84,73 @@ test "a draft has at most 48 letters and 48 sounds" {
   base = "é".repeat(letters)
   add_words(edit course, "{base}=A{".A".repeat(said - 1)}")
   expect drafts_for(course, "{base}s").size == if letters == 47 and said == 47 { 1 } else { 0 }
+}
+
+// The ticket's definition, taken literally: list the word with these sounds, and read its split.
+fn modeled_draft(course: Course, spelling: Str, said: Str) -> Draft? {
+  var listed = copy course
+  listed.words.put(spelling, Word { pronunciations: [said] })
+  [.., before, last] = split.split(listed, spelling, said) else return none
+  suffix = last.pattern.letters
+  if not suffix.starts_with("-") { return none }
+
+  stem = spelling.trim_suffix(last.letters)
+  var draft = Draft { sounds: said, base: stem, suffix, rule: none }
+  if last.rules.has(:drop_e) {
+    draft = Draft { ..draft, base: stem + "e", rule: :drop_e }
+  } else if before.rules.has(:double_consonant) {
+    draft = Draft { ..draft, base: stem[..stem.size - 1], rule: :double_consonant }
+  } else if before.rules.has(:y_to_i) {
+    draft = Draft { ..draft, base: stem[..stem.size - 1] + "y", rule: :y_to_i }
+  } else if course.suffixes_for(:double_consonant).has(suffix)
+      and stem.bytes.count(letter => "aeiou".has(letter)) == 1
+      and stem.bytes is [.., vowel, end]
+      and "aeiou".has(vowel)
+      and "bcdfghjklmnpqrstvz".has(end) {
+    return none
+  }
+
+  setting = course.suffix_sounds.get(suffix) else return draft
+  var wanted = copy setting.otherwise
+  for symbol, sound in setting.after {
+    if " {said}".ends_with(" {symbol} {last.sounds}") { wanted = sound }
+  }
+
+  if last.sounds == wanted { draft } else { none }
+}
+
+// Tries every listed word's sounds, followed by those of every suffix.
+fn modeled_drafts(course: Course, spelling: Str) -> List<Draft> {
+  var tried = Set<Text>()
+  for word in course.words.all().values() {
+    for said in word.pronunciations {
+      for suffix in samples.all_suffixes.words() {
+        tried.add("{said} {samples.pattern(suffix).sounds}")
+      }
+    }
+  }
+
+  copy tried.keys()
+    .sorted()
+    .filter_map(said => modeled_draft(course, spelling, said))
+    .first_items(8)
+}
+
+test "the drafts are just what listing the word would bear out" (seed: u64) {
+  var rng = random.new(seed)
+  var family = samples.word_family(edit rng)
+  if rng.below(2) == 0 {
+    (usual, other) = if rng.below(2) == 0 { ("D", "I D") } else { ("I D", "D") }
+    var setting = SuffixSetting { after: Map(), otherwise: usual }
+    for _ in 0..2 { setting.after[samples.one_of(edit rng, "D I T")] = other }
+    family.suffix_sounds.put("-ed", setting)
+  }
+
+  spellings = family.words.all().keys()
+  for _ in 0..4 {
+    spelling = spellings[rng.below(spellings.size)]
+    var course = copy family
+    course.words.remove(spelling)
+    expect drafts_for(course, spelling) == modeled_drafts(course, spelling)
+  }
 }

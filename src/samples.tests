@@ -1,6 +1,7 @@
 // Builds small courses for the other modules' tests.
+import random
 import ./align { Part }
-import ./course { Course, Letters, Word }
+import ./course { Course, Letters, RuleUse, Word }
 import ./lessons { Skill }
 import ./patterns { Pattern, SuffixRule }
 
@@ -55,4 +56,49 @@ pub fn describe(course: Course, parts: [Part]) -> Text {
       text
     })
     .join(" ")
+}
+
+// Longest first. They overlap, so that a word can often be built in several ways.
+pub const all_suffixes = "-ted=D -ed=D -ed=I.D -te=T -d=D -e=I -y=I"
+
+pub fn one_of(edit rng: random.Rng, choices: Str) -> Text {
+  items = choices.words().list()
+  items[rng.below(items.size)]
+}
+
+// Lists words that are built on each other, many of them nearly by the rules but not quite.
+pub fn word_family(edit rng: random.Rng) -> Course {
+  var course = course_with("{all_suffixes} a=A a_e=A d=D e=I t=T ty=T.I ue=U y=I de=D")
+  for rule in SuffixRule.all {
+    var suffixes = List<Text>()
+    for _ in 0..8 {
+      suffixes.push_unique(pattern(one_of(edit rng, all_suffixes)).letters)
+    }
+
+    course.suffix_rules.put(rule.name, RuleUse { suffixes })
+  }
+
+  roots =
+    "at=A.T att=A.T ate=A.T ate=A.T.I atte=A.T aty=A.T.I ay=A.I de=D tue=T.U tee=T.I ta=T.A e=I"
+  var listed = List<Pattern>()
+  for turn in 0..24 {
+    var new = pattern(one_of(edit rng, roots))
+    if turn >= 4 {
+      base = listed[rng.below(listed.size)]
+      (start, last) = (base.letters[..base.letters.size - 1], base.letters.last_bytes(1))
+      stem = start + ["{last}", "{last}{last}", "", "i"][rng.below(4)]
+      suffix = pattern(one_of(edit rng, "{all_suffixes} -ed=T"))
+      new = Pattern { letters: stem + suffix.letters[1..], sounds: "{base.sounds} {suffix.sounds}" }
+    }
+
+    others = course.words.read(new.letters, word => copy word.pronunciations.first_items(3)) else []
+    course.words.put(new.letters, Word {
+      pronunciations: others + [new.sounds],
+      may_have_suffix: rng.below(10) > 0,
+    })
+
+    listed.push(new)
+  }
+
+  course
 }

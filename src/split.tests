@@ -1,6 +1,6 @@
 import random
-import ./course { RuleUse, Word }
-import ./samples { add_words, course_with, describe }
+import ./course { RuleUse }
+import ./samples { add_words, all_suffixes, course_with, describe, word_family }
 import ./sounds { Pronunciation }
 
 fn english() -> Course {
@@ -160,9 +160,6 @@ test "the check wants suffixes at the end of a word" {
 // listed word by every rule, and sees which of them give the word.
 const all_rules: List<SuffixRule?> = [none, :double_consonant, :drop_e, :y_to_i]
 
-// Longest first. They overlap, so that a word can often be built in several ways.
-const all_suffixes = "-ted=D -ed=D -ed=I.D -te=T -d=D -e=I -y=I"
-
 fn stem_of(base: Str, rule: SuffixRule?) -> Text? {
   consonants = "bcdfghjklmnpqrstvwxyz"
   match (rule, base.bytes) {
@@ -223,48 +220,6 @@ fn with_suffix(base: [Part], stem: Str, suffix: Pattern, rule: SuffixRule?) -> L
 
   if changed.letters.is_empty() and not changed.sounds.is_empty() { return none }
   (start + [changed, ending]).filter(part => not part.letters.is_empty())
-}
-
-fn one_of(edit rng: random.Rng, choices: Str) -> Text {
-  items = choices.words().list()
-  items[rng.below(items.size)]
-}
-
-// Lists words that are built on each other, many of them nearly by the rules but not quite.
-fn word_family(edit rng: random.Rng) -> Course {
-  var course = course_with("{all_suffixes} a=A a_e=A d=D e=I t=T ty=T.I ue=U y=I de=D")
-  for rule in SuffixRule.all {
-    var suffixes = List<Text>()
-    for _ in 0..8 {
-      suffixes.push_unique(samples.pattern(one_of(edit rng, all_suffixes)).letters)
-    }
-
-    course.suffix_rules.put(rule.name, RuleUse { suffixes })
-  }
-
-  roots =
-    "at=A.T att=A.T ate=A.T ate=A.T.I atte=A.T aty=A.T.I ay=A.I de=D tue=T.U tee=T.I ta=T.A e=I"
-  var listed = List<Pattern>()
-  for turn in 0..24 {
-    var new = samples.pattern(one_of(edit rng, roots))
-    if turn >= 4 {
-      base = listed[rng.below(listed.size)]
-      (start, last) = (base.letters[..base.letters.size - 1], base.letters.last_bytes(1))
-      stem = start + ["{last}", "{last}{last}", "", "i"][rng.below(4)]
-      suffix = samples.pattern(one_of(edit rng, "{all_suffixes} -ed=T"))
-      new = Pattern { letters: stem + suffix.letters[1..], sounds: "{base.sounds} {suffix.sounds}" }
-    }
-
-    others = course.words.read(new.letters, word => copy word.pronunciations.first_items(3)) else []
-    course.words.put(new.letters, Word {
-      pronunciations: others + [new.sounds],
-      may_have_suffix: rng.below(10) > 0,
-    })
-
-    listed.push(new)
-  }
-
-  course
 }
 
 test "taking suffixes off agrees with adding them" (seed: u64) {
