@@ -39,6 +39,36 @@ It prints:
     {"id":"digraphs","title":"Two letters, one sound","unlocks":2,"words":["duck","ship"]}
     "The du[ck] was ho[pp]ing on a [sh]ip, Zed."
 
+## From a passage to listed words
+
+Many of a passage's unknown words are a listed word and a suffix. A tutor can have those drafted:
+
+    curl -s $at/drafts -H "Authorization: Bearer $tutor" \
+      --json '{"passage": "The ducks shopped. Zed fished."}' > drafts.json
+    jq -c '.unknown[]' drafts.json
+
+It prints each unknown word, the most frequent first, with up to 8 drafts:
+
+    {"spelling":"ducks","count":1,"drafts":[{"sounds":"D AH K S","base":"duck","suffix":"-s","rule":null}]}
+    {"spelling":"shopped","count":1,"drafts":[{"sounds":"SH AA P T","base":"shop","suffix":"-ed","rule":"double_consonant"}]}
+    {"spelling":"zed","count":1,"drafts":[]}
+    {"spelling":"fished","count":1,"drafts":[{"sounds":"F IH SH T","base":"fish","suffix":"-ed","rule":null}]}
+
+**Read them over, since spelling can't settle every word.** If "wick" is listed, "wicked" is drafted like
+"kicked", as W IH K T. Nothing has been saved yet. The answer's `ready` has an entry for each word with
+just one draft, up to 1,000 of them. Mend or remove any that's wrong, and list them:
+
+    jq -c '{words: .ready}' drafts.json | curl -s $at/words -H "Authorization: Bearer $tutor" --json @-
+
+Then draft the passage again, to see what's left. Choose for a word with several drafts, and type the
+sounds of one with none. A new word can be the base of more drafts, as "zed" would be for "zeds".
+
+A suffix is drafted with each of its sounds, unless it has a setting. The sample course has settings for
+-s and -ed, in sample/suffix-sounds/. This is why "ducks" had only one draft:
+
+    curl -s -X PUT $at/suffix-sounds/-s -H "Authorization: Bearer $tutor" \
+      --json '{"after": {"P": "S", "T": "S", "K": "S", "F": "S", "TH": "S"}, "otherwise": "Z"}'
+
 ## Running it
 
 - **Set a memory limit,** as in `STET_MEMORY=2G`. Otherwise the limit is all that the container or the
@@ -49,6 +79,8 @@ It prints:
   `GET /members`, reads the old account's `GET /students/:student/lessons`, and records those lessons
   for the new one. That credits each lesson as it is now, so first teach anything that's been added to
   it since. The old account and its record stay.
+- **A server from before suffix settings** keeps its data, and starts with none. Back the data up first if
+  you may go back, since the older build refuses data that has them.
 
 ## The report
 
@@ -79,6 +111,7 @@ join, as a student. `:student` is a member's id, or `me`. sample/ has examples o
 | That student, or a tutor | `GET /students/:student/lessons` | What they've been taught |
 | A tutor | `PUT`, `DELETE /students/:student/lessons/:lesson` | Records a lesson as taught, or takes that back |
 | A tutor | `POST /words` | `{words: [{spelling, sounds, may_have_suffix}]}` adds or replaces words |
+| A tutor | `POST /drafts` | `{passage}` gives drafts for its unknown words, and saves nothing |
 | A tutor | `GET`, `DELETE /words/:word` | `GET` shows how the word is split |
 | A tutor | `POST /patterns` | `{patterns: [{letters, sounds}]}` sets all that those letters can say |
 | A tutor | `DELETE /patterns/:letters` | |

@@ -11,6 +11,9 @@ pub type Pronunciations = List<Pronunciation> where 1 <= it.size <= 4, "must hav
 // A tutor turns off `may_have_suffix` for a word like "corner", which isn't built from "corn".
 pub data Word { pronunciations: Pronunciations, may_have_suffix: Bool = true }
 
+// The largest body that adds words to the list.
+pub const max_batch_bytes = 1_000_000
+
 pub type SoundChoices = List<Sounds> where 1 <= it.size <= 16, "must have 1 to 16 items"
 
 // What a group of letters can say. Each choice makes one pattern.

@@ -1,16 +1,57 @@
 // Drafts entries for unknown words that are built from listed ones, for a tutor to read and list.
 import json { Json }
-import ./course { Course }
+import ./course { Course, max_batch_bytes }
 import ./patterns { SuffixRule }
+import ./report { Tally }
 import ./sounds { Pronunciation }
 import ./split { Derivation }
 import ./writing { Spelling }
 
 const max_drafts = 8
+const max_ready = 1_000
 
 // Sounds that a word could be listed with, and how it would then be split.
 pub data Draft { sounds: Pronunciation, base: Spelling, suffix: Text, rule: SuffixRule? }
 pub Draft is Json { writes_null = true }
+
+pub data UnknownWord is Json { spelling: Text, count: Size, drafts: List<Draft> }
+
+// An entry as `POST /words` takes it.
+pub data ReadyWord is Json { spelling: Spelling, sounds: List<Pronunciation> }
+
+pub data Drafted is Json { unknown: List<UnknownWord>, ready: List<ReadyWord> }
+
+pub fn draft_passage(course: Course, passage: Str) -> Drafted {
+  tally = Tally.of(report.spellings_of(writing.segments(passage)))
+  var unknown = List<UnknownWord>()
+  for at, spelling in tally.spellings {
+    if course.words.has(spelling) { continue }
+    unknown.push(UnknownWord {
+      spelling,
+      count: tally.counts[at],
+      drafts: drafts_for(course, spelling),
+    })
+  }
+
+  unknown.sort_by(word => -word.count)
+  ready = ready_words(unknown)
+  Drafted { unknown, ready }
+}
+
+// Returns the first words that have just one draft, as many as can be listed in one request.
+fn ready_words(unknown: [UnknownWord]) -> List<ReadyWord> {
+  var ready = List<ReadyWord>(), bytes = `{"words":[]}`.size
+  for word in unknown {
+    [draft] = word.drafts else continue
+    entry = ReadyWord { spelling: word.spelling, sounds: [draft.sounds] }
+    bytes += json.encode(entry).size
+    if ready.size == max_ready or bytes > max_batch_bytes { break }
+    ready.push(entry)
+    bytes += ",".size
+  }
+
+  ready
+}
 
 // Returns an unlisted word's first few drafts, in order of their sounds.
 fn drafts_for(course: Course, spelling: Str) -> List<Draft> {

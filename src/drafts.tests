@@ -154,3 +154,34 @@ test "the drafts are just what listing the word would bear out" (seed: u64) {
     expect drafts_for(course, spelling) == modeled_drafts(course, spelling)
   }
 }
+
+test "unknown words go by how often they come, and then by where they first do" {
+  drafted =
+    draft_passage(english(), "Zed cans hop X\u{301}s, hoping hops; hop hop-\ns HOPING 2 2 2")
+  expect drafted.unknown.map(word => "{word.spelling} {word.count}")
+    == ["2 3", "hoping 2", "hops 2", "zed 1", "cans 1", "X\u{301}s 1"]
+  expect drafted.ready.map(word => word.spelling) == ["hoping", "hops", "cans"]
+}
+
+// Drafts "0s" to "1000s", whose bases all have these sounds.
+fn draft_numbers(said: Str) -> Drafted {
+  var course = course_with("-s=Z")
+  for number in 0..=1_000 {
+    course.words.put("{number}", Word { pronunciations: [said] })
+  }
+
+  draft_passage(course, "zed " + List.filled_by(1_001, number => "{number}s").join(" "))
+}
+
+test "the first 1,000 words with one draft are ready" {
+  drafted = draft_numbers("A")
+  expect drafted.unknown.size == 1_002
+  expect drafted.ready
+    == List.filled_by(1_000, number => ReadyWord { spelling: "{number}s", sounds: ["A Z"] })
+}
+
+test "the ready words fit in one request, however their sounds are escaped" {
+  ready = draft_numbers(List.filled(47, "\"".repeat(16)).join(" ")).ready
+  body = `{"words":` + json.encode(ready) + "}"
+  expect body.size <= 1_000_000 < body.size + 1 + json.encode(ready[ready.size - 1]).size
+}

@@ -57,7 +57,9 @@ pub fn assess(course: Course, known: Set<Skill>, passage: Str) -> Report {
 }
 
 // Returns each segment's spelling, or none if it isn't a word.
-fn spellings_of(segments: [Segment]) -> List<Text?> { segments.map(segment => segment.spelling()) }
+pub fn spellings_of(segments: [Segment]) -> List<Text?> {
+  segments.map(segment => segment.spelling())
+}
 
 // Each of the passage's words is listed once, with how often it comes, and nothing else is listed.
 spec fn counts_all(words: [JudgedWord], found: [Text?]) -> Bool {
@@ -108,7 +110,7 @@ spec fn marks_segment(
 
 // The passage's different words in the order that they first come, and how often each does.
 // `places` says which of them each segment is, if it's a word.
-data Tally { spellings: List<Text> = [], counts: List<Size> = [], places: List<Size?> = [] }
+pub data Tally { spellings: List<Text> = [], counts: List<Size> = [], places: List<Size?> = [] }
 
 spec fn Tally.is_of(self, found: [Text?]) -> Bool {
   @counts.size == @spellings.size
@@ -126,7 +128,7 @@ spec fn Tally.is_of(self, found: [Text?]) -> Bool {
     }
 }
 
-fn Tally.of(found: [Text?]) -> Tally {
+pub fn Tally.of(found: [Text?]) -> Tally {
   claim result.is_of(found)
 
   var tally = Tally {}, seen = Map<Text, Size>()

@@ -1,20 +1,22 @@
-// The route that checks a passage. Nothing is saved, so the server keeps no trace of what's read.
+// The routes that check a passage and draft its unknown words. Nothing is saved, so the server
+// keeps no trace of what's read.
 import error
 import json { Json }
-import server/http { Request, SignedIn }
+import server/http { Request, SignedIn, Staff }
 import server/slots
 import server/verbs { Verbs }
 import /src/access { Student }
+import /src/drafts { Drafted }
 import /src/report { Report }
 import /src/state { database, State }
 
 pub fn add_routes(edit router: http.Router<Text>) {
   // JSON's escapes can make a passage six times as long. With a `time_limit`, the CPU limit is on
   // each turn that a check takes, and not on its total, so long checks can share a core.
-  router.with(
-    http.Options { max_body: 640_000, slow: :finish, time_limit: 30s },
-    group => group.read("POST /students/:student/check", check_passage),
-  )
+  router.with(http.Options { max_body: 640_000, slow: :finish, time_limit: 30s }, group => {
+    group.read("POST /students/:student/check", check_passage)
+    group.read("POST /drafts", draft_passage)
+  })
 }
 
 const max_passage_bytes = 100_000
@@ -43,13 +45,28 @@ fn check_passage(
 
   allowed = access.student_for(caller, student)
   _ = error.found(database.members().get(allowed.id()))
+  in_turn(
+    submitted.passage,
+    () => database.read(request, state => report_for(allowed, state, submitted.passage)),
+  )
+}
+
+fn draft_passage(_: Staff<Text>, request: Request, submitted: Submitted) -> Drafted {
+  in_turn(
+    submitted.passage,
+    () => database.read(request, state => drafts.draft_passage(state.course, submitted.passage)),
+  )
+}
+
+// Does the work once there's room for this passage.
+fn in_turn<R, E>(passage: Str, work: fn() -> R fails E) -> R {
   slots.run_when_free_by_size(
     "passages",
-    submitted.passage.size,
+    passage.size,
     max_bytes_at_once,
     20s,
     max_per_tenant: 2 * max_passage_bytes,
-    () => database.read(request, state => report_for(allowed, state, submitted.passage)),
+    work,
   ) else fail error.new(429, code: "busy")
 }
 

@@ -4,7 +4,7 @@ import json { Json }
 import server/http { Request, Response, Staff }
 import server/verbs { Verbs }
 import /src/align { Part }
-import /src/course { Course, Pronunciations, Word }
+import /src/course { Course, max_batch_bytes, Pronunciations, Word }
 import /src/patterns { Pattern, SuffixRule }
 import /src/split
 import /src/state { database }
@@ -16,7 +16,7 @@ pub fn add_routes(edit router: http.Router<Text>) {
   router.read("GET /words/:word", show)
 
   // A batch can be large, and after a removal the rules look through every lesson.
-  router.with(http.Options { max_body: 1_000_000, cpu: 2s }, group => {
+  router.with(http.Options { max_body: max_batch_bytes, cpu: 2s }, group => {
     group.write("POST /words", save)
     group.write("DELETE /words/:word", delete)
   })
