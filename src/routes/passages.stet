@@ -2,11 +2,11 @@
 // keeps no trace of what's read.
 import error
 import json { Json }
-import server/http { Request, SignedIn, Staff }
+import server/http { Request, Response, SignedIn, Staff }
 import server/slots
 import server/verbs { Verbs }
 import /src/access { Student }
-import /src/drafts { Drafted }
+import /src/drafts
 import /src/report { Report }
 import /src/state { database, State }
 
@@ -15,7 +15,9 @@ pub fn add_routes(edit router: http.Router<Text>) {
   // each turn that a check takes, and not on its total, so long checks can share a core.
   router.with(http.Options { max_body: 640_000, slow: :finish, time_limit: 30s }, group => {
     group.read("POST /students/:student/check", check_passage)
-    group.read("POST /drafts", draft_passage)
+
+    // If tutors have listed the longest sounds, 20,000 words can have 140 MB of drafts.
+    group.with(http.Options { memory: 1 << 30 }, large => large.read("POST /drafts", draft_passage))
   })
 }
 
@@ -51,11 +53,11 @@ fn check_passage(
   )
 }
 
-fn draft_passage(_: Staff<Text>, request: Request, submitted: Submitted) -> Drafted {
-  in_turn(
-    submitted.passage,
-    () => database.read(request, state => drafts.draft_passage(state.course, submitted.passage)),
-  )
+// The JSON is written inside the read, which shares the core, since it can outlast the CPU limit.
+fn draft_passage(_: Staff<Text>, request: Request, submitted: Submitted) -> Response {
+  in_turn(submitted.passage, () => database.read(request, state => {
+    http.json_of(200, drafts.draft_passage(state.course, submitted.passage))
+  }))
 }
 
 // Does the work once there's room for this passage.

@@ -9,14 +9,14 @@ import /src/sounds { Sounds }
 import /src/state { database }
 
 pub fn add_routes(edit router: http.Router<Text>) {
-  router.read("GET /suffix-sounds", list)
-  router.write("DELETE /suffix-sounds/:suffix", delete)
+  // The largest setting has 85,000 bytes, and JSON's escapes can make it six times as long. The
+  // list may have 5,000 of them.
+  router.with(http.Options { max_body: 512_000, memory: 2 << 30 }, group => {
+    group.read("GET /suffix-sounds", list)
+    group.write("PUT /suffix-sounds/:suffix", save)
+  })
 
-  // The largest setting has 85,000 bytes, and JSON's escapes can make it six times as long.
-  router.with(
-    http.Options { max_body: 512_000 },
-    group => group.write("PUT /suffix-sounds/:suffix", save),
-  )
+  router.write("DELETE /suffix-sounds/:suffix", delete)
 }
 
 data Entry is Json { suffix: Text, after: SoundsAfter, otherwise: Sounds }
@@ -26,11 +26,11 @@ fn view(suffix: Str, setting: SuffixSetting) -> Entry {
   Entry { suffix, after: setting.after, otherwise: setting.otherwise }
 }
 
-fn list(_: Staff<Text>, request: Request) -> Entries {
-  database.read(request, state => Entries {
-    items: state.course.suffix_sounds.all()
-      .to_list()
-      .map(((suffix, setting)) => view(suffix, setting)),
+// The JSON is written inside the read, which shares the core, since it can outlast the CPU limit.
+fn list(_: Staff<Text>, request: Request) -> Response {
+  database.read(request, state => {
+    items = state.course.suffix_sounds.all().to_list().map(((key, row)) => view(key, row))
+    http.json_of(200, Entries { items })
   })
 }
 
