@@ -146,13 +146,15 @@ the split that was chosen for each:
   would make readable.
 - `to_teach` has just what the words need, most needed first. Each comes once, with its count and
   first lesson.
+- Drafting gives as `unknown` just the words that any student's check calls unknown, with the same
+  counts, most frequent first. Each entry in `ready` is an unlisted word with the sounds of its only draft.
 
 Proved about the stored data. These trust sign-in and the store's library:
 
 - A check is of the passage that was sent, against exactly what the named student's record holds. That
   it's given the store's latest course and records is only tested.
-- On every route, a passage is checked only once it has had its turn in the queue. That the queue's
-  limit is low enough to leave memory for others is only tested.
+- On every route, a passage is checked or drafted only once it has had its turn in the queue. That the
+  queue's limit is low enough to leave memory for others is only tested.
 - A record can be opened for its student or a tutor, and for nobody else. Other students' records make
   no difference to which lessons a student finds in one, or to how they're refused. That covers
   src/access.stet, and not the rest of a reply, its order or its timing.
@@ -167,7 +169,9 @@ Checked on every call:
 - A split has all of its word's letters and sounds in order, and each piece has its pattern's sounds
   and letters. Letters differ only before a suffix, by a rule that the split names. A pattern like
   `a_e` has consonants and then its e, unless a suffix dropped that.
-- A lesson teaches only what's in the course, and the course and records stay within their limits.
+- A draft names the base, suffix and rule that the splitter's own search finds for those sounds.
+- A lesson teaches only what's in the course, a setting uses only its suffix's sounds, and the course and
+  records stay within their limits.
 
 Only tested:
 
@@ -177,8 +181,13 @@ Only tested:
   of every possible split, counting unexplained letters and sounds, then patterns, then ties.
 - Finding suffixes, which is compared with adding each suffix to each word of a generated list, and
   that a suffix doesn't hide a vowel team.
+- Which drafts a word has, and that it's split as its draft said once it's listed. On generated courses,
+  that's compared with listing the word with each possible pronunciation, and reading its split.
+- That settings change no report, that `unknown` has no repeats and settles ties by first appearance, and
+  that `ready` misses no word within its limits and can be sent as it is.
 - Writing the report as JSON, and the order of lessons at the same position.
 - That recording a lesson and taking it back change the right record, that records survive crashes
   and disk faults, and that no route's reply tells one student about another's lessons.
 - The largest sizes, and that a student is still served during a flood of long checks. With a full
-  course, 20,000 different words take about a second and a half.
+  course, 20,000 different words take about a second and a half. Drafting as many takes about three seconds
+  with the longest sounds, when the answer is 140 MB and the server needs about 500 MB.

@@ -1,8 +1,9 @@
 // Drafts entries for unknown words that are built from listed ones, for a tutor to read and list.
 import json { Json }
 import ./course { Course, max_batch_bytes }
+import ./lessons { Skill }
 import ./patterns { SuffixRule }
-import ./report { Tally }
+import ./report { Report, Tally }
 import ./sounds { Pronunciation }
 import ./split { Derivation }
 import ./writing { Spelling }
@@ -22,9 +23,38 @@ pub data ReadyWord is Json { spelling: Spelling, sounds: List<Pronunciation> }
 pub data Drafted is Json { unknown: List<UnknownWord>, ready: List<ReadyWord> }
 
 pub fn draft_passage(course: Course, passage: Str) -> Drafted {
-  tally = Tally.of(report.spellings_of(writing.segments(passage)))
+  claim counts_unlisted(result.unknown, report.spellings_of(writing.segments(passage)), course)
+  claim every at in 1..result.unknown.size {
+    result.unknown[at - 1].count >= result.unknown[at].count
+  }
+
+  claim every entry in result.ready { is_only_draft(entry, result.unknown) }
+
+  // The harm: a tutor lists the ready words, and loses an entry that they had typed.
+  claim every entry in result.ready { course.words.row(entry.spelling) is none }
+
+  var unknown = unlisted_words(course, report.spellings_of(writing.segments(passage)))
+  unknown.sort_by(word => -word.count)
+  ready = ready_words(unknown)
+  Drafted { unknown, ready }
+}
+
+// Returns them in the order that they first come.
+fn unlisted_words(course: Course, found: [Text?]) -> List<UnknownWord> {
+  claim counts_unlisted(result, found, course)
+
+  tally = Tally.of(found)
   var unknown = List<UnknownWord>()
   for at, spelling in tally.spellings {
+    invariant every word in unknown {
+      course.words.row(word.spelling) is none and 0 < word.count == found.count_of(word.spelling)
+    }
+
+    invariant every earlier in 0..at {
+      course.words.row(tally.spellings[earlier]) is not none
+        or any word in unknown { word.spelling == tally.spellings[earlier] }
+    }
+
     if course.words.has(spelling) { continue }
     unknown.push(UnknownWord {
       spelling,
@@ -33,13 +63,52 @@ pub fn draft_passage(course: Course, passage: Str) -> Drafted {
     })
   }
 
-  unknown.sort_by(word => -word.count)
-  ready = ready_words(unknown)
-  Drafted { unknown, ready }
+  unknown
+}
+
+// Each of the passage's unlisted words is there, with how often it comes, and nothing else is.
+spec fn counts_unlisted(unknown: [UnknownWord], found: [Text?], course: Course) -> Bool {
+  every word in unknown {
+    course.words.row(word.spelling) is none and 0 < word.count == found.count_of(word.spelling)
+  }
+    and every each in found {
+      if each is some(spelling) and course.words.row(spelling) is none {
+        any word in unknown { word.spelling == spelling }
+      }
+    }
+}
+
+spec fn is_only_draft(entry: ReadyWord, unknown: [UnknownWord]) -> Bool {
+  any word in unknown {
+    word.spelling == entry.spelling and word.drafts is [draft] and entry.sounds == [draft.sounds]
+  }
+}
+
+// Whoever the student is, their check has the same unknown words, with the same counts.
+pub proof fn agrees_with_a_check(course: Course, known: Set<Skill>, passage: Str) {
+  claim if draft_passage(course, passage) returns drafted
+      and report.assess(course, known, passage) returns checked {
+    has_same_unknown(drafted, checked)
+  }
+}
+
+spec fn has_same_unknown(drafted: Drafted, checked: Report) -> Bool {
+  every word in drafted.unknown {
+    any judged in checked.words {
+      judged.spelling == word.spelling and judged.count == word.count and judged.verdict is :unknown
+    }
+  }
+    and every judged in checked.words {
+      if judged.verdict is :unknown {
+        any word in drafted.unknown { word.spelling == judged.spelling }
+      }
+    }
 }
 
 // Returns the first words that have just one draft, as many as can be listed in one request.
 fn ready_words(unknown: [UnknownWord]) -> List<ReadyWord> {
+  claim every entry in result { is_only_draft(entry, unknown) }
+
   var ready = List<ReadyWord>(), bytes = `{"words":[]}`.size
   for word in unknown {
     [draft] = word.drafts else continue

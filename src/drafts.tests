@@ -155,6 +155,20 @@ test "the drafts are just what listing the word would bear out" (seed: u64) {
   }
 }
 
+test "a setting changes no report, even where listed words go against it" (seed: u64) {
+  var rng = random.new(seed)
+  var course = samples.word_family(edit rng)
+  (known, passage) =
+    (samples.skills("a=A t=T -ed=D"), course.words.all().keys().join(" ") + " taed")
+  before = report.assess(course, known, passage)
+  course.suffix_sounds.put("-ed", SuffixSetting {
+    after: Map.of_pairs([("T", "I D")]),
+    otherwise: "D",
+  })
+
+  expect report.assess(course, known, passage) == before
+}
+
 test "unknown words go by how often they come, and then by where they first do" {
   drafted =
     draft_passage(english(), "Zed cans hop X\u{301}s, hoping hops; hop hop-\ns HOPING 2 2 2")

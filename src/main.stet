@@ -12,6 +12,7 @@ import server/private_rows
 import server/saved_state
 import server/slots
 import ./access
+import ./drafts
 import ./report
 import ./routes/accounts
 import ./routes/lessons
@@ -28,6 +29,7 @@ claim never uses private_rows.read_as except [access.student_for]
 
 // So however many passages are sent, by whichever route, each waits until there's room for it.
 claim before report.assess(_, _, _) inside slots.run_when_free_by_size { true }
+claim before drafts.draft_passage(_, _) inside slots.run_when_free_by_size { true }
 
 fn add_routes(edit router: http.Router<Text>) {
   accounts.add_routes(edit router)
