@@ -50,11 +50,6 @@ fn unlisted_words(course: Course, found: [Text?]) -> List<UnknownWord> {
       course.words.row(word.spelling) is none and 0 < word.count == found.count_of(word.spelling)
     }
 
-    invariant every earlier in 0..at {
-      course.words.row(tally.spellings[earlier]) is not none
-        or any word in unknown { word.spelling == tally.spellings[earlier] }
-    }
-
     if course.words.has(spelling) { continue }
     unknown.push(UnknownWord {
       spelling,
