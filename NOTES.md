@@ -2,11 +2,10 @@
 
 ## Open questions about the spec
 
-- **What if 1,000 ready words won't fit in the 1 MB that `POST /words` takes?** Here `ready` stops at the
-  last one that fits, so that it can still be sent unchanged. That takes words of hundreds of bytes of
-  sounds, with many quotes or backslashes in them. The alternative is to let `POST /words` take 2 MB.
-- **Does a word have drafts when the word list is full?** Here, yes, and listing them gets the usual 409
-  until a tutor makes room. "One that the list can't hold" is read as being about the word itself.
+- **Is a deleted lesson's id "in use" while a student's record still has it?** Here, yes, so renaming a
+  lesson to it gets 409 until a tutor has taken it back from those students. Otherwise they'd seem to have
+  had the renamed lesson, and one who had both would lose one. So a rename can't undo an earlier "save
+  again and delete". The alternative is to allow it, and refuse only if some student has both.
 
 ## Rules that must always hold
 
@@ -27,6 +26,10 @@
 10. Neither drafts nor suffix settings change my report. A word stays unknown until a tutor lists it.
 11. Drafting gives as `unknown` just the words that a check calls unknown, so `ready` never offers to
     replace a listed word.
+12. A rename happens for the course and for every student together, or not at all. One that's refused
+    changes nothing.
+13. A rename never changes what I've been taught, or when. I have the lesson under its new id just if I
+    had it under the old one.
 
 ## Other rules
 
@@ -68,7 +71,9 @@
   accents don't combine with it into one character can't be listed, which rules out most Hindi words.
 - Sounds are compared exactly, so "AH0" isn't "AH".
 - A student's record keeps each lesson as it was when it was recorded, even if it's later edited or
-  deleted. Recording it again replaces that copy.
+  deleted. Recording it again replaces that copy. A rename changes only the copy's id, and goes by id
+  alone, so it also moves a copy of an earlier, deleted lesson that had the same id.
+- A lesson can't be renamed to an id that's in the course or in any student's record, unless it's its own.
 - A lesson can teach only words and patterns that are in the course, and those can't be removed
   while it does. Lessons at the same position go by id.
 - A suffix's setting says which of its sounds it takes after a base's last sound. The suffix and those
@@ -80,6 +85,8 @@
 - A draft is left out if its suffix's setting gives another sound, or if it uses no rule though its base
   should have doubled. Both are asked of the split that the word would really get, so those sounds aren't
   then drafted from a second base. Only the letters a to z count as consonants.
+- `ready` stops at the last word that fits in the 1 MB that `POST /words` takes, so it can be sent unchanged.
+- Words have drafts even when the word list is full. Listing them gets 409 until a tutor makes room.
 - A batch of words or patterns is saved whole or not at all, and can't name the same one twice.
 - One server has one course. Its tutors share it, and see every student.
 - Anyone may join, under any free name. Passwords aren't changed or reset.
