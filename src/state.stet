@@ -1,9 +1,10 @@
 // The stored data, and the rules that every change to it follows.
+import error
 import server/private_rows { Private }
 import server/saved_state { Tx }
 import server/store
 import ./course { Course }
-import ./lessons { TaughtLesson }
+import ./lessons { LessonId, TaughtLesson }
 
 // A member with no role is a student.
 pub const tutor_role = 1
@@ -12,10 +13,17 @@ pub const head_tutor_role = 2
 pub type State {
   pub course: Course = Course {},
   // by student and lesson
-  pub taught: store.Table<(Text, Text), Private<TaughtLesson>> = store.Table(),
+  pub taught: store.Table<(Text, Text), Private<TaughtLesson>, store.InMemory, TaughtIndexes> =
+    store.Table(),
 }
 
 pub State is store.Tables
+
+pub data TaughtIndexes { lesson: store.Index<Text> }
+
+pub TaughtIndexes is store.Indexes<(Text, Text), Private<TaughtLesson>> {
+  fn add_keys(edit self, key: (Text, Text), _row: Private<TaughtLesson>) { @lesson.add(key.1) }
+}
 
 pub const database = saved_state.Database<State>.new()
 
@@ -23,6 +31,31 @@ pub const database = saved_state.Database<State>.new()
 pub fn State.remove_member(edit self, edit tx: Tx, _member_id: Str) {
   State { course: _, taught: _ } = self  // A new table won't compile until it's listed here.
   _ = @taught.remove_range(:under(tx.user_id))
+}
+
+// Changes a lesson's id in the course and in every record. Each student keeps their own copy of it.
+pub fn State.rename_lesson(edit self, old_id: LessonId, new_id: LessonId) {
+  lesson = error.found(@course.lessons.get(old_id))
+  if new_id == old_id { return }
+  if @course.lessons.has(new_id) { fail error.conflict("Another lesson has that id.") }
+
+  // Records outlast their lessons, and such a row would be overwritten, or pass for this lesson.
+  if not @taught_keys(new_id).is_empty() {
+    fail error.conflict("A student's record has a deleted lesson with that id.")
+  }
+
+  @course.lessons.remove(old_id)
+  @course.lessons.insert(new_id, lesson)
+  for (student, _) in @taught_keys(old_id) {
+    row = @taught.get((student, old_id)) else panic("the index has only rows that are in the table")
+    @taught.remove((student, old_id))
+    @taught.insert((student, new_id), row)
+  }
+}
+
+// Returns the keys of the rows that record this lesson.
+fn State.taught_keys(self, lesson: Text) -> List<(Text, Text)> {
+  @taught.all_with_key(it => it.lesson, lesson).keys()
 }
 
 pub State is saved_state.Stored {
@@ -84,6 +117,7 @@ pub State is saved_state.Stored {
     as_taught = taught.all_changes(before.taught, ((student, id), _, new) => {
       new is none
         or (lessons.get(id) is some(lesson) and new == Private(student, lesson.taught_at(tx.now)))
+        or follows_a_rename(before, after, student, id)
     })
 
     kept_as_taught =
@@ -101,6 +135,18 @@ pub State is saved_state.Stored {
       message: "That student's record is full.",
     )
   }
+}
+
+// Whether this change gave a lesson that id, and moved the student's copy of it there as it was.
+fn follows_a_rename(before: State, after: State, student: Text, new_id: Text) -> Bool {
+  if before.course.lessons.has(new_id) or before.taught.has((student, new_id)) { return false }
+  not after.course.lessons.all_changes(before.course.lessons, (old_id, was, now) => {
+    is_moved = now is none
+      and was == after.course.lessons.get(new_id)
+      and not after.taught.has((student, old_id))
+      and before.taught.get((student, old_id)) == after.taught.get((student, new_id))
+    not is_moved
+  })
 }
 
 fn lessons_are_covered(before: Course, after: Course) -> Bool {

@@ -75,6 +75,88 @@ test "a student is credited with just what the lesson teaches" {
   expect not is_allowed(tutor_role, state => credit(edit state, "bo", lesson))
 }
 
+// Bo had lesson "a" before it was edited, and Cy had it afterward. Di has had only a deleted
+// lesson.
+fn with_records() -> State {
+  var state = with_lesson()
+  state.course.lessons.put("other", Lesson { ..lesson, position: 2 })
+  credit(edit state, "bo", Lesson {
+    ..lesson,
+    title: "Dropping e",
+    teaches: [:suffix_rule(:drop_e)],
+  })
+
+  credit(edit state, "cy", lesson)
+  state.taught.put(("di", "deleted"), Private("di", lesson.taught_at(Moment.epoch() - 1h)))
+  state
+}
+
+test "a rename moves each student's own copy of the lesson" {
+  before = with_records()
+  var after = copy before
+  after.rename_lesson("a", "b")
+  expect after.course.lessons.all().keys() == ["b", "other"]
+  expect after.course.lessons.get("b") == lesson
+  expect after.taught.all().keys() == [("bo", "b"), ("cy", "b"), ("di", "deleted")]
+  expect after.taught.all().values() == before.taught.all().values()
+}
+
+test "a rename that's refused, or is to the same id, changes nothing" {
+  before = with_records()
+  var after = copy before
+  after.rename_lesson("a", "a")
+  expect after.rename_lesson("deleted", each("b", "deleted", "a")) fails error.Error {
+    status: 404,
+    ..,
+  }
+
+  expect after.rename_lesson("a", each("other", "deleted")) fails error.Error { status: 409, .. }
+  expect after.course.lessons.all().to_list() == before.course.lessons.all().to_list()
+  expect after.taught.all().to_list() == before.taught.all().to_list()
+}
+
+test "only a tutor renames a lesson" {
+  role = each(0, tutor_role)
+  expect is_allowed(role, with_records(), state => state.rename_lesson("a", "b"))
+    == (role == tutor_role)
+}
+
+type Slip = keeps_old_lesson | keeps_old_row | edits_lesson | edits_row | moves_another_row
+
+test "an old copy of a lesson moves only in a rename, and only as it was" {
+  expect not is_allowed(tutor_role, with_records(), state => {
+    state.rename_lesson("a", "b")
+    match each(Slip.all) {
+      :keeps_old_lesson => state.course.lessons.put("a", lesson)
+      :keeps_old_row => state.taught.put(("bo", "a"), row_of(state, "bo", "b"))
+      :edits_lesson => state.course.lessons.put("b", Lesson { ..lesson, position: 3 })
+      :edits_row =>
+        state.taught.put(("bo", "b"), Private("bo", lesson.taught_at(Moment.epoch() + 1s)))
+      :moves_another_row => move_row(edit state, "di", "deleted", "b")
+    }
+  })
+}
+
+test "a rename replaces neither a lesson nor a row" {
+  var before = with_records()
+  before.taught.put(("bo", "deleted"), Private("bo", lesson.taught_at(Moment.epoch())))
+  taken = each("other", "deleted")
+  expect not is_allowed(tutor_role, before, state => {
+    state.course.lessons.remove("a")
+    state.course.lessons.put(taken, lesson)
+    move_row(edit state, "bo", "a", taken)
+  })
+}
+
+fn row_of(state: State, student: Str, id: Str) -> Private<TaughtLesson> {
+  state.taught.get((student, id)) else panic("the test made that row")
+}
+
+fn move_row(edit state: State, student: Str, old_id: Str, new_id: Str) {
+  state.taught.put((student, new_id), row_of(state, student, old_id))
+  state.taught.remove((student, old_id))
+}
+
 test "a record holds at most 1,000 lessons, counting those that have left the course" {
   count = each(1_000, 1_001)
   var before = with_lesson()
