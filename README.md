@@ -118,6 +118,7 @@ join, as a student. `:student` is a member's id, or `me`. sample/ has examples o
 | A tutor | `PUT /suffix-rules/:rule` | `{suffixes}`, for `double_consonant`, `drop_e` or `y_to_i` |
 | A tutor | `PUT`, `DELETE /suffix-sounds/:suffix` | `{after, otherwise}` sets what the suffix says after a base's last sound |
 | A tutor | `PUT`, `DELETE /lessons/:lesson` | `{title, position, teaches}`. The id is up to 64 of a-z, 0-9 and `-`. |
+| A tutor | `POST /lessons/:lesson/rename` | `{id}` changes the lesson's id, in the course and in every student's record. It gets 409 if another lesson has that id, or a record still has it from a deleted one. |
 | A tutor | `GET /lessons`, `/suffix-rules`, `/suffix-sounds` | |
 | A tutor | `GET /words`, `/patterns`, `/members` | In pages, by `?limit=` and `?from=` the last page's `next` |
 | The head tutor | `PUT`, `DELETE /tutors/:member` | Appoints or dismisses a tutor, by id |

@@ -845,3 +845,126 @@ test "drafts follow the suffix rules, and a word with several isn't ready" with 
     expect reply.json_at("ready") == "[]"
   })
 }
+
+fn rename(client: TestClient, old_id: Str, new_id: Str) -> Reply {
+  client.post("/lessons/{old_id}/rename", json.object().put("id", new_id).finish())
+}
+
+fn ids_in(listed: Reply) -> List<Text> {
+  List.filled_by(listed.int_at("items.size"), i => listed.text_at("items.{i}.id"))
+}
+
+data Class { tutor: TestClient, ann: TestClient, ann_id: Text, bob: TestClient, bob_id: Text }
+
+// Ann has had three lessons of the sample course, and Bob has had those and digraphs.
+fn set_up_class() -> Class {
+  (tutor, (ann, ann_id), (bob, bob_id)) = (log_in("head"), enroll("ann"), enroll("bob"))
+  add_sample_course(tutor)
+  for lesson in ["first-sounds", "heart-words", "suffixes"] {
+    for id in [ann_id, bob_id] { _ = tutor.put("/students/{id}/lessons/{lesson}", "") }
+    wait(1m)
+  }
+
+  _ = tutor.put("/students/{bob_id}/lessons/digraphs", "")
+  wait(1m)
+  Class { tutor, ann, ann_id, bob, bob_id }
+}
+
+fn Class.lessons_and_records(self) -> Text {
+  @tutor.get("/lessons").body
+    + @ann.get("/students/me/lessons").body
+    + @bob.get("/students/me/lessons").body
+}
+
+const ck = `{"pattern":{"letters":"ck","sounds":"K"}}`
+const duck_passage = "The duck was hopping on a ship, Zed."
+
+test "a renamed lesson has its new id in the course, the records and the reports" with scenarios {
+  with_server(() => {
+    class = set_up_class()
+    Class { tutor, ann, ann_id, bob, bob_id } = class
+    before = class.lessons_and_records()
+
+    renamed = rename(tutor, "digraphs", "two-letters")
+    expect renamed.status() == 200 and renamed.text_at("id") == "two-letters"
+    expect renamed.text_at("title") == "Two letters, one sound"
+    expect renamed.int_at("position") == 30 and renamed.int_at("teaches.size") == 9
+
+    if each(false, true) {
+      kill()
+      start([])
+    }
+
+    expect class.lessons_and_records() == before.replace("digraphs", "two-letters")
+    listed = tutor.get("/lessons")
+    expect listed.int_at("items.size") == 8 and listed.json_at("items.2") == renamed.body
+
+    expect ids_in(bob.get("/students/me/lessons"))
+      == ["first-sounds", "heart-words", "suffixes", "two-letters"]
+    for_bob = check(bob, duck_passage)
+    expect for_bob.int_at("share.readable") == 6 and words_and_percent(for_bob) == (8, 75)
+    expect for_bob.text_at("next_lesson.id") == "doubling"
+
+    expect ids_in(ann.get("/students/me/lessons")) == ["first-sounds", "heart-words", "suffixes"]
+    for_ann = check(ann, duck_passage)
+    expect words_and_percent(for_ann) == (8, 50)
+    expect for_ann.text_at("next_lesson.id") == "two-letters"
+    expect for_ann.json_at("next_lesson.words") == `["duck","ship"]`
+    for skill in [ck, sh] {
+      expect for_ann.json_at("to_teach").contains(skill + `,"words":1,"lesson":"two-letters"}`)
+    }
+
+    expect tutor.put("/students/{ann_id}/lessons/digraphs", "").status() == 404
+    expect tutor.delete("/students/{bob_id}/lessons/digraphs").status() == 404
+    expect rename(tutor, "digraphs", "pairs").status() == 404
+
+    expect tutor.delete("/students/{bob_id}/lessons/two-letters").status() == 204
+    expect words_and_percent(check(bob, duck_passage)) == (8, 50)
+  })
+}
+
+test "a bad rename changes nothing, and nor does one to the same id" with scenarios {
+  with_server(() => {
+    class = set_up_class()
+    _ = rename(class.tutor, "digraphs", "two-letters")
+    before = class.lessons_and_records()
+
+    expect rename(class.tutor, "two-letters", "suffixes").status() == 409
+    for bad in ["Two Letters", "", "a".repeat(65)] {
+      expect rename(class.tutor, "two-letters", bad).status() == 400
+    }
+
+    expect rename(class.ann, "two-letters", "pairs").status() == 403
+    expect rename(class.tutor, "digraphs", "digraphs").status() == 404
+    same = rename(class.tutor, "two-letters", "two-letters")
+    expect same.status() == 200 and same.body == class.tutor.get("/lessons").json_at("items.2")
+    expect class.lessons_and_records() == before
+  })
+}
+
+test "a rename can change the order of lessons at the same position" with scenarios {
+  with_server(() => {
+    Class { tutor, ann, .. } = set_up_class()
+    _ = rename(tutor, "digraphs", "two-letters")
+    expect put_lesson(tutor, "review", 30, [ck, sh]).status() == 200
+    expect check(ann, duck_passage).text_at("next_lesson.id") == "review"
+    expect rename(tutor, "two-letters", "digraphs").status() == 200
+    expect check(ann, duck_passage).text_at("next_lesson.id") == "digraphs"
+  })
+}
+
+test "a deleted lesson's id is in use until no record has it" with scenarios {
+  with_server(() => {
+    class = set_up_class()
+    _ = class.tutor.delete("/lessons/digraphs")
+    before = class.lessons_and_records()
+
+    // Bob has had suffixes, and hasn't had doubling.
+    lesson = each("suffixes", "doubling")
+    expect rename(class.tutor, lesson, "digraphs").status() == 409
+    expect class.lessons_and_records() == before
+
+    _ = class.tutor.delete("/students/{class.bob_id}/lessons/digraphs")
+    expect rename(class.tutor, lesson, "digraphs").status() == 200
+  })
+}

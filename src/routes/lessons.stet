@@ -12,6 +12,12 @@ pub fn add_routes(edit router: http.Router<Text>) {
   router.read("GET /lessons", list)
   router.write("PUT /lessons/:lesson", save)
   router.write("DELETE /lessons/:lesson", delete)
+
+  // A rename moves a row for each student who has had the lesson.
+  router.with(
+    http.Options { cpu: 2s },
+    group => group.write("POST /lessons/:lesson/rename", rename),
+  )
 }
 
 data LessonView is Json { id: Text, title: Text, position: Int, teaches: List<Skill> }
@@ -64,5 +70,15 @@ fn delete(tutor: Staff<Text>, request: Request, lesson: LessonId) -> Response {
     if not state.course.lessons.has(lesson) { fail error.not_found() }
     state.course.lessons.remove(lesson)
     http.empty(204)
+  })
+}
+
+data NewId is Json { id: LessonId }
+
+fn rename(tutor: Staff<Text>, request: Request, lesson: LessonId, new: NewId) -> Response {
+  database.write(request, tutor, (state, _) => {
+    state.rename_lesson(lesson, new.id)
+    renamed = state.course.lessons.get(new.id) else panic("the lesson has its new id")
+    http.json_of(200, view(new.id, renamed))
   })
 }
