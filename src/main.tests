@@ -334,12 +334,13 @@ test "a token that has logged out no longer opens the record" with scenarios {
 }
 
 type Pupil = ann | bo
-type Topic = first | second
+type Topic = first | second | third
 type HeartWord = said | the | was
 
 type Action =
   | write(Topic, List<HeartWord>)
   | delete(Topic)
+  | rename(Topic, Topic)
   | record(Pupil, Topic)
   | take_back(Pupil, Topic)
   | crash
@@ -373,6 +374,19 @@ test "what each student can read follows a plain copy of their record" (actions:
           status = if lessons.swap_remove(topic) is none { 404 } else { 204 }
           expect tutor.delete("/lessons/{topic.name}").status() == status
         }
+        :rename(topic, new) => {
+          is_taken = new != topic and (lessons.has(new) or records.any((key, _) => key.1 == new))
+          status = if not lessons.has(topic) { 404 } else if is_taken { 409 } else { 200 }
+          expect rename(tutor, topic.name, new.name).status() == status
+          if status == 200 {
+            if lessons.swap_remove(topic) is some(words) { lessons[new] = words }
+            for pupil in Pupil.all {
+              if records.swap_remove((pupil, topic)) is some(words) {
+                records[(pupil, new)] = words
+              }
+            }
+          }
+        }
         :record(pupil, topic) => {
           reply = tutor.put("/students/{students[Int(pupil)].1}/lessons/{topic.name}", "")
           expect reply.status() == if lessons.has(topic) { 200 } else { 404 }
@@ -390,6 +404,11 @@ test "what each student can read follows a plain copy of their record" (actions:
       }
 
       for pupil in Pupil.all {
+        recorded = ids_in(students[Int(pupil)].0.get("/students/me/lessons"))
+        for topic in Topic.all {
+          expect recorded.has(topic.name) == records.has((pupil, topic))
+        }
+
         reply = check(students[Int(pupil)].0, "said the was")
         for at, word in HeartWord.all {
           was_taught = records.any((key, words) => key.0 == pupil and words.has(word))
@@ -966,5 +985,56 @@ test "a deleted lesson's id is in use until no record has it" with scenarios {
 
     _ = class.tutor.delete("/students/{class.bob_id}/lessons/digraphs")
     expect rename(class.tutor, lesson, "digraphs").status() == 200
+  })
+}
+
+// Returns a tutor, and two students who have had the only lesson, "e".
+fn set_up_one_lesson() -> Class {
+  (tutor, (ann, ann_id), (bob, bob_id)) = (log_in("head"), enroll("ann"), enroll("bob"))
+  _ = put_lesson(tutor, "e", 1, [drop_e])
+  for id in [ann_id, bob_id] { _ = tutor.put("/students/{id}/lessons/e", "") }
+  Class { tutor, ann, ann_id, bob, bob_id }
+}
+
+test "whatever fails, a rename happens everywhere or nowhere" with scenarios {
+  with_server(() => {
+    class = set_up_one_lesson()
+    before = class.lessons_and_records()
+    reply = simulate(() => rename(class.tutor, "e", "new"))
+
+    after = class.lessons_and_records()
+    expect after == before.replace(`"id":"e"`, `"id":"new"`)
+      or (after == before and reply.end is not :status(200))
+  })
+}
+
+test "when two tutors rename a lesson at once, only one succeeds" with scenarios {
+  with_server(() => {
+    class = set_up_one_lesson()
+    before = class.lessons_and_records()
+    statuses =
+      simulate(only: [], () => tasks.map_index(2, i => rename(class.tutor, "e", "{i}").status()))
+
+    expect statuses == [200, 404] or statuses == [404, 200]
+    winner = if statuses[0] == 200 { `"id":"0"` } else { `"id":"1"` }
+    expect class.lessons_and_records() == before.replace(`"id":"e"`, winner)
+  })
+}
+
+test "a lesson that's recorded as it's renamed isn't left under its old id" with scenarios {
+  with_server(() => {
+    (tutor, (ann, id)) = (log_in("head"), enroll("ann"))
+    _ = put_lesson(tutor, "e", 1, [drop_e])
+    statuses = simulate(only: [], () => tasks.map_index(2, i => {
+      if i == 0 {
+        rename(tutor, "e", "new").status()
+      } else {
+        tutor.put("/students/{id}/lessons/e", "").status()
+      }
+    }))
+
+    recorded = ids_in(ann.get("/students/me/lessons"))
+    expect (statuses == [200, 200] and recorded == ["new"])
+      or (statuses == [200, 404] and recorded.is_empty())
   })
 }
