@@ -160,7 +160,12 @@ Proved about the stored data. These trust sign-in and the store's library:
   no difference to which lessons a student finds in one, or to how they're refused. That covers
   src/access.stet, and not the rest of a reply, its order or its timing.
 - On every route, only a tutor changes the course or a record, apart from a leaving student's being
-  deleted. A student is credited with just what the lesson held when it was recorded.
+  deleted. A student is credited with just what the lesson held when it was recorded, and only a
+  rename moves that copy to another id.
+- A rename moves the lesson and every student's copy of it to the new id, as they were, and changes
+  nothing else. So nobody gains or loses anything that they were taught. It's refused, with nothing
+  changed, if the lesson isn't in the course or its new id is another's, in the course or in a record.
+  That the route passes on the right two ids is only tested.
 
 The proofs are about the answers that are given, and don't say that a request can't panic or run out
 of time.
@@ -189,6 +194,7 @@ Only tested:
 - Writing the report as JSON, and the order of lessons at the same position.
 - That recording a lesson and taking it back change the right record, that records survive crashes
   and disk faults, and that no route's reply tells one student about another's lessons.
+- That a rename is saved whole or not at all, despite crashes, disk faults and other tutors' requests.
 - The largest sizes, and that a student is still served during a flood of long checks. With a full
   course, 20,000 different words take about a second and a half. Drafting as many takes about three seconds
   with the longest sounds, when the answer is 140 MB and the server needs about 500 MB.

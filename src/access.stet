@@ -2,7 +2,7 @@
 import error
 import server/http { SignedIn }
 import server/private_rows { Private, Reader }
-import ./lessons { Skill, TaughtLesson }
+import ./lessons { LessonId, Skill, TaughtLesson }
 import ./state { State, tutor_role }
 
 // The right to see one student's record.
@@ -56,6 +56,21 @@ pub fn Student.skills(self, state: State) -> Set<Skill> {
   }
 
   Set.of(@lessons_taught(state).flat_map(((_, lesson)) => lesson.skills))
+}
+
+// Nothing calls this. It proves that a rename neither gives a student a skill nor takes one away.
+pub fn a_rename_keeps_skills(
+  edit state: State,
+  old_id: LessonId,
+  new_id: LessonId,
+  student: Student,
+  skill: Skill,
+) -> Bool {
+  claim if succeeds { result }
+
+  had_it = student.skills(state).has(skill)
+  state.rename_lesson(old_id, new_id)
+  student.skills(state).has(skill) == had_it
 }
 
 // All that a caller can learn by asking for a record.

@@ -35,6 +35,23 @@ pub fn State.remove_member(edit self, edit tx: Tx, _member_id: Str) {
 
 // Changes a lesson's id in the course and in every record. Each student keeps their own copy of it.
 pub fn State.rename_lesson(edit self, old_id: LessonId, new_id: LessonId) {
+  claim succeeds
+    == ((old @course.lessons).has(old_id) and (new_id == old_id or not (old self).uses_id(new_id)))
+  claim if fails or new_id == old_id { identical(self, old self) }
+  claim identical(@course, Course { ..old @course, lessons: @course.lessons })
+  claim if succeeds {
+    every id: Text {
+      @course.lessons.row(id) == (old @course.lessons).row(swapped(id, old_id, new_id))
+    }
+  }
+
+  // Nothing had the new id, so nothing is left with the old one.
+  claim if succeeds {
+    every student: Text, id: Text {
+      @taught.row((student, id)) == (old @taught).row((student, swapped(id, old_id, new_id)))
+    }
+  }
+
   lesson = error.found(@course.lessons.get(old_id))
   if new_id == old_id { return }
   if @course.lessons.has(new_id) { fail error.conflict("Another lesson has that id.") }
@@ -46,15 +63,31 @@ pub fn State.rename_lesson(edit self, old_id: LessonId, new_id: LessonId) {
 
   @course.lessons.remove(old_id)
   @course.lessons.insert(new_id, lesson)
-  for (student, _) in @taught_keys(old_id) {
+  keys = @taught_keys(old_id)
+  for done, (student, _) in keys {
+    invariant every each: Text, id: Text {
+      source = if keys[..done].has((each, old_id)) { swapped(id, old_id, new_id) } else { id }
+      @taught.row((each, id)) == (old @taught).row((each, source))
+    }
+
     row = @taught.get((student, old_id)) else panic("the index has only rows that are in the table")
     @taught.remove((student, old_id))
     @taught.insert((student, new_id), row)
   }
 }
 
+spec fn State.uses_id(self, id: Text) -> Bool {
+  @course.lessons.has(id) or any student: Text { @taught.row((student, id)) is not none }
+}
+
+spec fn swapped(id: Text, first: Text, second: Text) -> Text {
+  if id == first { second } else if id == second { first } else { id }
+}
+
 // Returns the keys of the rows that record this lesson.
 fn State.taught_keys(self, lesson: Text) -> List<(Text, Text)> {
+  claim every key: (Text, Text) { result.has(key) == (key.1 == lesson and @taught.has(key)) }
+
   @taught.all_with_key(it => it.lesson, lesson).keys()
 }
 
