@@ -16,8 +16,12 @@ pub fn add_routes(edit router: http.Router<Text>) {
   router.with(http.Options { max_body: 640_000, slow: :finish, time_limit: 30s }, group => {
     group.read("POST /students/:student/check", check_passage)
 
-    // If tutors have listed the longest sounds, 20,000 words can have 140 MB of drafts.
-    group.with(http.Options { memory: 1 << 30 }, large => large.read("POST /drafts", draft_passage))
+    // If tutors have listed the longest sounds, 20,000 words can have 140 MB of drafts. Copying
+    // those out of the read is a single turn, which can pass the usual CPU limit on a busy machine.
+    group.with(
+      http.Options { memory: 1 << 30, cpu: 2s },
+      large => large.read("POST /drafts", draft_passage),
+    )
   })
 }
 
