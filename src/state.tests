@@ -121,6 +121,14 @@ test "only a tutor renames a lesson" {
     == (role == tutor_role)
 }
 
+test "a lesson can be renamed when the course and a record are both full" {
+  var before = with_lesson()
+  credit(edit before, "bo", lesson)
+  for i in 1..500 { before.course.lessons.put("{i}", lesson) }
+  for i in 1..1_000 { before.taught.put(("bo", "{i}"), row_of(before, "bo", "a")) }
+  expect is_allowed(tutor_role, before, state => state.rename_lesson("a", "b"))
+}
+
 type Slip = keeps_old_lesson | keeps_old_row | edits_lesson | edits_row | moves_another_row
 
 test "an old copy of a lesson moves only in a rename, and only as it was" {
