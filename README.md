@@ -81,8 +81,8 @@ A suffix is drafted with each of its sounds, unless it has a setting. The sample
   it since. The old account and its record stay.
 - **A rename rewrites every student's copy of the lesson in one save,** and other writes wait for it. For
   4,000 students that takes about 0.1 s with a lesson of nine patterns, and 0.7 s with one of 200. It's
-  refused, and changes nothing, if it needs over 2 s of CPU time or the 64 MiB that the store saves at once.
-  The largest possible lesson reaches that size at a little over 1,000 students.
+  refused, and changes nothing, if it needs over 2 s of CPU time, 256 MiB of memory, or the 64 MiB that the
+  store saves at once. The largest possible lesson reaches that last at a little over 1,000 students.
 - **A server from before suffix settings** keeps its data, and starts with none. Back the data up first if
   you may go back, since the older build refuses data that has them.
 
