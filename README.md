@@ -133,43 +133,48 @@ notation: `["R IY D", "R EH D"]`. In a pattern, `""` is silent. A pattern's lett
 
 ## What's proved, and what's only tested
 
-Proved, for every passage and course. These start from the words that were found in the passage and
-the split that was chosen for each:
+A word's *split* is how its letters and sounds are divided into patterns. Finding a passage's words and
+choosing their splits are only tested, so a badly split word can still be called readable. Given those
+words and splits, these are proved for every passage and course:
 
 - The pieces join back into exactly the passage.
 - A word is called readable exactly when it's listed and was taught whole, or had all its patterns
   and suffix rules taught with those sounds. Its `needs` are exactly the ones that weren't.
 - A word is called unknown exactly when its spelling isn't on the list.
-- A word that's unknown or was taught whole is one piece. Any other is cut at the letters where its
-  split is, and each piece has that part's sounds, and is marked with just what's untaught in it. So
-  every word that can't be read has a marked piece. Each piece's `word` points to its own word.
+- A word that's unknown or was taught whole is one piece. Any other has a piece for each part of its
+  split, with that part's letters and sounds, marked with just what's untaught in it. So every word
+  that can't be read has a marked piece. Each piece's `word` points to its own word.
 - `words` has each of the passage's words once, with how often it comes, and no others.
 - The share counts each word under its own verdict. Its percent is rounded down, so it's 100 only if
   every word is readable.
 - No lesson in the course unlocks more words than the suggested one, none at an earlier position
   unlocks as many, and one is suggested if any unlocks a word. Its `words` are exactly those that it
-  would make readable.
+  would make readable. All of this assumes that the student keeps what they've already been taught.
+  They may not: if they had the lesson before it was edited, recording it again takes away whatever
+  was removed from it, and a promised word can stay unreadable.
 - `to_teach` has just what the words need, most needed first. Each comes once, with its count and
   first lesson.
 - Drafting gives as `unknown` just the words that any student's check calls unknown, with the same
   counts, most frequent first. Each entry in `ready` is an unlisted word with the sounds of its only draft.
 
-Proved about the stored data. These trust sign-in and the store's library:
+Proved about the stored data. These trust sign-in and the store's library. That only the head tutor
+appoints tutors is only tested.
 
 - A check is of the passage that was sent, against exactly what the named student's record holds. That
   it's given the store's latest course and records is only tested.
 - On every route, a passage is checked or drafted only once it has had its turn in the queue. That the
   queue's limit is low enough to leave memory for others is only tested.
-- A record can be opened for its student or a tutor, and for nobody else. Other students' records make
-  no difference to which lessons a student finds in one, or to how they're refused. That covers
-  src/access.stet, and not the rest of a reply, its order or its timing.
-- On every route, only a tutor changes the course or a record, apart from a leaving student's being
-  deleted. A student is credited with just what the lesson held when it was recorded, and only a
-  rename moves that copy to another id.
+- Only its student or a tutor can open a record. When a student asks for one, the lessons or the refusal
+  that they get don't depend on anyone else's record. The proof doesn't cover the lessons' order, the
+  rest of the reply, or how long it takes.
+- On every route, only a tutor changes the course, adds to a record, or changes someone else's. That a
+  student can delete from their own record only by leaving is tested, and not proved.
+- A student is credited with just what the lesson held when it was recorded, and only a rename moves
+  that copy to another id.
 - A rename moves the lesson and every student's copy of it to the new id, as they were, and changes
   nothing else. So nobody gains or loses anything that they were taught. It's refused, with nothing
-  changed, if the lesson isn't in the course or its new id is another's, in the course or in a record.
-  That the route passes on the right two ids is only tested.
+  changed, if the lesson isn't in the course, or another lesson has the new id in the course or in a
+  record. That the route renames the lesson it was asked to, to the id that was sent, is only tested.
 
 The proofs are about the answers that are given, and don't say that a request can't panic or run out
 of time.
