@@ -62,3 +62,63 @@ These follow NOTES.md or README.md, but could hurt someone.
   took under a second. 64 checks at once were all answered.
 - A second server on the same data, and a journal cut in half, were both refused at the start. Data reached
   through a link worked.
+
+## 2027-01-08, a second review, of e8a3655
+
+The code is the same as above, so those bugs still stand. Everything below was seen on the built server.
+Each case starts from the sample course.
+
+### Bugs
+
+**3. The e of "paper", "tiger" and "over" is taken for a silent e, so students get the wrong verdict both ways.**
+
+- Input: Add the pattern er (ER), and let r say ER as well as R. That's the pattern that `GET /words/fire`
+  shows as missing for "fire" (F AY ER). List "paper" (P EY P ER), "tiger" (T AY G ER) and "over" (OW V ER).
+  Ann has had first-sounds, silent-e, and a lesson with r as ER. Bob has had first-sounds, and a lesson with
+  er, a as EY, i as AY and o as OW. Each checks "paper tiger over".
+- Right answer: 0% for Ann, and 100% for Bob. "Paper" is p, a, p, er, and has no silent e. Ann has had neither
+  er nor that a, and SPEC.md counts a word only if all of its patterns were taught. Bob has had them all, and
+  does get 100% if r can't say ER.
+- What it did: Ann gets 100%, though "her" needs teaching for her. Bob gets 0%, with "p[a]p[e][r]", and is told
+  that he needs a_e, i_e, o_e and r as ER. `GET /words/paper` shows p, a_e, p, a silent e, and r. "Open",
+  "label" and "table" are split the same way once n can say AH N and l can say AH L, though the course has en,
+  el and le. This follows the tie rule in NOTES.md, but no tutor would split them so, and turning off
+  `may_have_suffix` doesn't change it.
+
+### For the owner to decide
+
+These follow NOTES.md or README.md, but could hurt someone.
+
+- **Should a word be readable without its suffix, because its base isn't listed?** List "rolled" (R OW L D).
+  With first-sounds, digraphs and silent-e it's 100%, as r, o_e, ll, d. Once "roll" is listed, it's 0%, and
+  needs o as OW and -ed.
+- **Should a silent letter count wherever it stands?** Add a silent e for "give" and a silent w for "wrap".
+  A student who has had those, first-sounds, a as EY and o as OW gets 100% for "great steak snow", with no
+  vowel team taught.
+- **Should "lived" be readable when "live" isn't?** List "live" (L IH V), "lives" and "lived". With
+  first-sounds, suffixes and silent-e, the marks are "liv[e] liv[e]s lived".
+- **Should a student be shown patterns that the server made up?** With every sample lesson taught, "apple
+  little school", once listed, is marked "ap[p]l[e] lit[t]l[e] sc[hoo]l". `to_teach` says that p says AH, t says
+  AH and hoo says UW. Their `lesson` is null, as it is for a real pattern that no lesson teaches yet.
+- **Should there be a way to shut out a head tutor?** One who has left the practice, or whose password was
+  stolen, keeps their access to every record. A new head tutor gets 403 for dismissing them. Restarting with
+  a new `HEAD_TUTOR_PASSWORD` leaves the old one working.
+- **Should a forgotten password cost a student their deleted lessons?** Record digraphs for Fay, and delete it
+  from the course. Copying her record as README.md says gets 404 for it, so "duck" goes from 100% to 0%.
+- **Should look-alike names be allowed?** A stranger can join as "аnn", with a Cyrillic а, beside "ann". A tutor
+  picks a student from `GET /members` by name.
+
+### Tried, with nothing found
+
+- Data from the builds at 353e983 and c6ff98d, after a stop and after a kill. Reports were the same, and a rename
+  moved the old records, even one that was written after going back to the older build.
+- Writes refused by a limit on file size. The batch got 507, and a restart had just the batches that got 200.
+- About 3,000 edits to a list of 240,000 words, during long checks. No report mixed two versions of the list.
+- A class of 120 checking 3,000 words each at once was answered in under 2 seconds. Floods of 600 callers got some
+  503s from the server library, and a student who checked during floods of 1,000-word passages was always served.
+- About 133,000 of Unicode's letters and numbers, each checked, listed and paged as a word. 63 can't be listed,
+  since they're invisible or their accents don't combine. Every space, control and format character as a sound.
+- Passages of about 100,000 bytes that are one word, or all accents, apostrophes, breaks or soft hyphens.
+- Misspelled, repeated and null JSON fields, altered member ids, repeats under an `Idempotency-Key`, demoting the
+  head tutor by appointing them, and a student's name as `HEAD_TUTOR`.
+- No passage, password or token was in the log, or in plain text in the data.
