@@ -5,6 +5,7 @@ import server/access_test { Customer }
 import server/request_search
 import server/scenarios { Reply, TestClient, anonymous, as_user, day, kill, start, wait }
 import server/two_worlds
+import ./samples
 
 fn with_server(scene: fn()) {
   scenarios.run(main, settings: ["HEAD_TUTOR=head", "HEAD_TUTOR_PASSWORD=head password"], scene)
@@ -1036,5 +1037,86 @@ test "a lesson that's recorded as it's renamed isn't left under its old id" with
     recorded = ids_in(ann.get("/students/me/lessons"))
     expect (statuses == [200, 200] and recorded == ["new"])
       or (statuses == [200, 404] and recorded.is_empty())
+  })
+}
+
+// Sends entries that are written as "r=R,ER x=K.S" to /words or /patterns.
+fn add_entries(tutor: TestClient, list: Str, field: Str, written: Str) {
+  entries = written.words().map(entry => {
+    parsed = samples.pattern(entry)
+    choices = parsed.sounds.split(',').map(it => copy it)
+    json.object().put(field, parsed.letters).put("sounds", choices).finish()
+  })
+
+  expect tutor.post("/{list}", "\{\"{list}\":[{entries.join(",")}]}").status() == 200
+}
+
+fn list_words(tutor: TestClient, written: Str) { add_entries(tutor, "words", "spelling", written) }
+
+fn set_patterns(tutor: TestClient, written: Str) {
+  add_entries(tutor, "patterns", "letters", written)
+}
+
+// Saves a lesson on skills that are written as `samples.skills` reads them.
+fn save_lesson(tutor: TestClient, id: Str, written: Str) {
+  teaches = samples.skills(written).map(skill => json.encode(skill))
+  expect put_lesson(tutor, id, 90, [teaches.join(",")]).status() == 200
+}
+
+// Returns a new student who has had these lessons, and their id.
+fn enroll_with(tutor: TestClient, name: Str, lessons: Str) -> (TestClient, Text) {
+  (student, id) = enroll(name)
+  for lesson in lessons.words() {
+    expect tutor.put("/students/{id}/lessons/{lesson}", "").status() == 200
+  }
+
+  (student, id)
+}
+
+// Returns the student's percent, and the passage with brackets around what needs teaching.
+fn marked(student: TestClient, passage: Str) -> (Int, Text) {
+  reply = check(student, passage)
+  (reply.int_at("share.percent"), pieces_in(reply).replace("|", ""))
+}
+
+// Returns the letters of the pattern that each part of the word belongs to.
+fn patterns_in(tutor: TestClient, word: Str) -> Text {
+  shown = tutor.get("/words/{word}")
+  List
+    .filled_by(shown.int_at("splits.0.size"), i => shown.text_at("splits.0.{i}.pattern.letters"))
+    .join(" ")
+}
+
+test "paper has er, and no silent e, though r can say ER" with scenarios {
+  with_server(() => {
+    tutor = log_in("head")
+    add_sample_course(tutor)
+    set_patterns(tutor, "er=ER r=R,ER")
+    list_words(tutor, "paper=P.EY.P.ER tiger=T.AY.G.ER over=OW.V.ER fire=F.AY.ER")
+    save_lesson(tutor, "r", "r=ER")
+    save_lesson(tutor, "er", "er=ER a=EY i=AY o=OW")
+
+    (ann, _) = enroll_with(tutor, "ann", "first-sounds silent-e r")
+    expect marked(ann, "paper tiger over fire") == (25, "p[a]p[er] t[i]g[er] [o]v[er] fire")
+    (bob, _) = enroll_with(tutor, "bob", "first-sounds er")
+    expect marked(bob, "paper tiger over fire") == (75, "paper tiger over f[i][r][e]")
+
+    set_patterns(tutor, "n=N,AH.N l=L,AH.L en=AH.N el=AH.L le=AH.L se=Z")
+    list_words(tutor, """
+      open=OW.P.AH.N label=L.EY.B.AH.L table=T.EY.B.AH.L taste=T.EY.S.T nose=N.OW.Z
+      nosebleed=N.OW.Z.B.L.IY.D
+      """)
+
+    for (word, expected) in [
+      ("open", "o p en"),
+      ("label", "l a b el"),
+      ("table", "t a b le"),
+      ("fire", "f i_e r i_e"),
+      ("taste", "t a_e s t a_e"),
+      ("nose", "n o_e s o_e"),
+      ("nosebleed", "n o_e s o_e b l ee d"),
+    ] {
+      expect patterns_in(tutor, word) == expected
+    }
   })
 }
