@@ -184,10 +184,9 @@ test "a split is the best of all, with unexplained letters and ties" (seed: u64)
       all.push_unique(Pattern { letters, sounds: draw(edit rng, "p pq", 0, 2).join(" ") })
     }
 
-    course = course_with(all.map(it => "{it.letters}={it.sounds.replace(" ", ".")}").join(" "))
     spelling = draw(edit rng, "a b b e", 1, 6).join("")
     said = draw(edit rng, "p pq", 1, 3)
-    expect align(course, spelling, said.join(" ")) == best_of_all(all, spelling, said)
+    expect align(course_of(all), spelling, said.join(" ")) == best_of_all(all, spelling, said)
   }
 }
 
@@ -205,4 +204,47 @@ test split_with {
   "l= l=L", "ll", "L"                     => "l= l=L"
   "l=L", "ll", "L"                        => "l=L l=?"
   "n=N", "ano", "N N"                     => "a=? n=N o=N?"
+}
+
+// The model shares any mistake in the rule for ties. So this builds words as English does, from a
+// long vowel, a consonant and an e, in a course that may also explain them in the wrong ways.
+test "a word with an e is split as it was built, whatever rivals the course has" (seed: u64) {
+  var rng = random.new(seed)
+  for _ in 0..20 {
+    (vowel, long) = drawn_pattern(edit rng, "a=EY e=IY i=AY o=OW u=UW")
+    (middle, said) = drawn_pattern(edit rng, "b=B c=S p=P s=Z v=V th=DH")
+    (syllable, unstressed) =
+      drawn_pattern(edit rng, "er=ER en=AH.N el=AH.L em=AH.M es=IH.Z le=AH.L le=L̩ re=ER")
+    start = samples.one_of(edit rng, "f=F st=S.T")
+    end = ["", "d=D", "d=D o=AA g=G"][rng.below(3)]
+
+    has_silent_e = rng.below(2) == 0
+    own = if has_silent_e {
+      "{vowel}_e={long} {middle}={said}"
+    } else {
+      "{vowel}={long} {middle}={said} {syllable}={unstressed}"
+    }
+
+    built = "{start} {own} {end}".words().map(samples.pattern)
+    rivals = "{vowel}={long} {vowel}_e={long} {middle}e={said} e= e=EH {syllable}={unstressed}"
+      + " {syllable.replace("e", "")}={unstressed}"
+    var all = rivals.words().filter(_ => rng.below(4) > 0).map(samples.pattern)
+    for pattern in built { all.push_unique(pattern) }
+    rng.shuffle(edit all)
+
+    letters = built.map(it => it.letters).join("")
+    spelling = letters.replace("_e{middle}", "{middle}e")
+    parts = align(course_of(all), spelling, built.map(it => it.sounds).join(" "))
+    expect parts.filter(part => part.sounds == part.pattern.sounds).map(it => it.pattern) == built
+  }
+}
+
+// Returns its letters and sounds as they're written.
+fn drawn_pattern(edit rng: random.Rng, choices: Str) -> (Text, Text) {
+  pattern = samples.pattern(samples.one_of(edit rng, choices))
+  (pattern.letters, pattern.sounds.replace(" ", "."))
+}
+
+fn course_of(all: [Pattern]) -> Course {
+  course_with(all.map(it => "{it.letters}={it.sounds.replace(" ", ".")}").join(" "))
 }
