@@ -38,10 +38,11 @@
 - The next lesson is whichever single lesson unlocks the most words, and the sequence settles a tie. A
   repeated word counts each time, both there and in the share.
 - A word has the same split for every student. Its suffixes come off first. The rest gets the split
-  with the fewest unexplained letters and sounds, then the fewest patterns, then the longer pattern
-  first. So once the course has `st`, "stop" needs it, and s and t aren't enough. Any tie that's left
-  is settled from the start of the word: `a_e` before `a`, then the sounds in the tutor's order, and
-  last an unexplained letter, with as few sounds as it can have.
+  with the fewest unexplained letters and sounds, then the fewest patterns, then the fewest consonants
+  spanned by patterns that end in e. So once the course has `st`, "stop" needs it, and s and t aren't
+  enough. Any tie that's left is settled from the start of the word: the longer pattern first, `a_e`
+  before `a`, then the sounds in the tutor's order, and last an unexplained letter, with as few sounds
+  as it can have.
 - Letters that no pattern explains are marked as needing teaching, with the sounds left over for them.
 - A suffix comes off only if the rest is a listed word, and its sounds followed by the suffix's are
   this word's. So "hopefully" needs `-ly` to be able to say just "IY". A tutor sets

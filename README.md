@@ -101,6 +101,17 @@ letter before it. The text can't say whether that hyphen was the printer's or th
 sides are always joined. "Well-fed", broken at its hyphen, is "wellfed", which is unknown unless it's
 listed.
 
+## How a word is split
+
+A word's suffixes come off first. The rest gets the split with the fewest unexplained letters and sounds,
+and then the fewest patterns. Of those that are still equal, it's **the one whose patterns that end in e
+span the fewest consonants.** So "paper" has er and not a_e, and "table" has le, which spans one
+consonant where a_e would span two. In "nose", se and o_e both span one, and the silent e wins.
+
+That rule goes by letters, and knows nothing of syllables. So an e that really is silent can be given to
+a pattern that happens to fit: "taste" loses its a_e if the course has te as T, and so does "James" if
+it has es as Z. `GET /words/:word` shows the split, and a word that's split wrongly can be taught whole.
+
 ## Routes
 
 Bodies are JSON, and callers send the token from `/join` or `/login` as a bearer token. Anyone may
@@ -193,7 +204,8 @@ Only tested:
 - Finding a passage's words, their breaks and their spellings, and which accents belong to a letter.
 - That breaking words across lines changes nothing in the report but the pieces' text.
 - That the best split is chosen. On generated words of up to six letters, it's compared with the best
-  of every possible split, counting unexplained letters and sounds, then patterns, then ties.
+  of every possible split, counting unexplained letters and sounds, then patterns, then ties. Generated
+  words like "paper", "table" and "nose" are also compared with the patterns that they were built from.
 - Finding suffixes, which is compared with adding each suffix to each word of a generated list, and
   that a suffix doesn't hide a vowel team.
 - Which drafts a word has, and that it's split as its draft said once it's listed. On generated courses,

@@ -13,7 +13,8 @@ import ./writing
 pub data Part { letters: Text, sounds: Sounds, pattern: Pattern, rules: List<SuffixRule> = [] }
 
 // Returns the split that leaves the fewest letters and sounds unexplained. Of those, it's the one
-// with the fewest patterns, and then the one whose longer patterns come first.
+// with the fewest patterns, then the least `reach`, and then the one whose longer patterns come
+// first.
 pub fn align(course: Course, spelling: Str, pronunciation: Str) -> List<Part> {
   require not spelling.is_empty()
 
@@ -24,7 +25,7 @@ pub fn align(course: Course, spelling: Str, pronunciation: Str) -> List<Part> {
 }
 
 // A pattern whose letters are found at some place in the word. `size` leaves out a silent e.
-data Match { pattern: Pattern, size: Size, symbols: List<Text>, has_silent_e: Bool }
+data Match { pattern: Pattern, size: Size, symbols: List<Text>, has_silent_e: Bool, reach: Size }
 
 // How many letters and sounds have been used, and whether a pattern like a_e is waiting for its e.
 data Place { letter: Size, sound: Size, awaits_e: Bool }
@@ -32,7 +33,11 @@ data Place { letter: Size, sound: Size, awaits_e: Bool }
 type Move = use_match(Size) | silent_e | unexplained
 
 // The best way from a place to the end of the word, and where its first move leads.
-data Route { unexplained: Int, patterns: Int, move: Move, next: Place }
+data Route { cost: Cost, move: Move, next: Place }
+
+// What counts against a route, worst first.
+data Cost { unexplained: Int = 0, patterns: Int = 0, reach: Int = 0 }
+Cost is Ordered
 
 type Search {
   letters: List<Char>,
@@ -62,12 +67,26 @@ fn matches_at(course: Course, letters: [Char], pronunciation: Str) -> List<Match
       key = if has_silent_e { patterns.with_silent_e(start) } else { copy start }
       for pattern in course.patterns_for(key) {
         if not pronunciation.contains(pattern.sounds) { continue }
-        found.push(Match { pattern, size, symbols: sounds.symbols(pattern.sounds), has_silent_e })
+        found.push(Match {
+          pattern,
+          size,
+          symbols: sounds.symbols(pattern.sounds),
+          has_silent_e,
+          reach: reach(letters, size, has_silent_e),
+        })
       }
     }
   }
 
   found
+}
+
+// If the pattern that these letters begin with ends in e, returns how many consonants it spans.
+// That's 1 for the a_e of "paper" and 0 for its er, and 2 for the a_e of "table" and 1 for its le.
+fn reach(letters: [Char], size: Size, has_silent_e: Bool) -> Size {
+  between = if has_silent_e { letters[size..].find('e') else panic("it has its e") } else { 0 }
+  ends_in_e = has_silent_e or letters[size - 1] == 'e'
+  if ends_in_e { letters[..size + between].count(writing.is_consonant) } else { 0 }
 }
 
 fn is_consonants_then_e(letters: [Char]) -> Bool {
@@ -81,7 +100,7 @@ fn Search.index(self, place: Place) -> Int {
 // Works back from the end of the word, since every move uses at least one letter.
 fn Search.fill(edit self) {
   end = Place { letter: @letters.size, sound: @symbols.size, awaits_e: false }
-  @routes[@index(end)] = Route { unexplained: 0, patterns: 0, move: :unexplained, next: end }
+  @routes[@index(end)] = Route { cost: Cost {}, move: :unexplained, next: end }
   for letter in reverse 0..@letters.size {
     may_await_e = @letters[letter] == 'e' or is_consonants_then_e(@letters[letter..])
     for awaits_e in [false, true] {
@@ -100,17 +119,17 @@ fn Search.fill(edit self) {
 // takes this sound along with those that it would take from the next one on.
 fn Search.unexplained_route(self, place: Place, from_next_sound: Route?) -> Route? {
   next = Place { ..place, letter: place.letter + 1 }
-  silent = @route_by(:unexplained, next, unexplained: 1, patterns: 0)
+  silent = @route_by(:unexplained, next, Cost { unexplained: 1 })
   better(silent, from_next_sound.map(route => Route {
     ..route,
-    unexplained: route.unexplained + 1,
+    cost: route.cost.plus(Cost { unexplained: 1 }),
   }))
 }
 
 fn Search.best_route(self, place: Place, unexplained: Route?) -> Route? {
   Place { letter, sound, awaits_e } = place
   if awaits_e and not writing.is_consonant(@letters[letter]) {
-    return @route_by(:silent_e, Place { letter: letter + 1, sound, awaits_e: false }, 0, 0)
+    return @route_by(:silent_e, Place { letter: letter + 1, sound, awaits_e: false }, Cost {})
   }
 
   var best: Route? = none
@@ -122,7 +141,7 @@ fn Search.best_route(self, place: Place, unexplained: Route?) -> Route? {
       awaits_e: awaits_e or found.has_silent_e,
     }
 
-    best = better(best, @route_by(:use_match(at), next, unexplained: 0, patterns: 1))
+    best = better(best, @route_by(:use_match(at), next, Cost { patterns: 1, reach: found.reach }))
   }
 
   better(best, unexplained)
@@ -134,13 +153,16 @@ fn Search.fits(self, found: Match, place: Place) -> Bool {
     or (not found.has_silent_e and @letters[place.letter..][..found.size].all(writing.is_consonant))
 }
 
-fn Search.route_by(self, move: Move, next: Place, unexplained: Int, patterns: Int) -> Route? {
+fn Search.route_by(self, move: Move, next: Place, cost: Cost) -> Route? {
   rest = try @routes[@index(next)]
-  Route {
-    unexplained: unexplained + rest.unexplained,
-    patterns: patterns + rest.patterns,
-    move,
-    next,
+  Route { cost: cost.plus(rest.cost), move, next }
+}
+
+fn Cost.plus(self, other: Cost) -> Cost {
+  Cost {
+    unexplained: @unexplained + other.unexplained,
+    patterns: @patterns + other.patterns,
+    reach: @reach + other.reach,
   }
 }
 
@@ -148,7 +170,7 @@ fn Search.route_by(self, move: Move, next: Place, unexplained: Int, patterns: In
 fn better(first: Route?, second: Route?) -> Route? {
   a = first else return second
   b = second else return first
-  if (b.unexplained, b.patterns) < (a.unexplained, a.patterns) { b } else { a }
+  if b.cost < a.cost { b } else { a }
 }
 
 fn Search.route_from(self, place: Place) -> Route {

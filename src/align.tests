@@ -144,12 +144,28 @@ fn first_steps(all: [Pattern], letters: Str, said: [Text], open: Pattern?) -> Li
   steps.filter(step => open is none or step.part.letters.bytes.all(it => it == 'b'))
 }
 
+// Counts the b's in patterns that end in e, and those between the two ends of one like a_e.
+fn consonants_spanned(steps: [Step]) -> Int {
+  var total = 0, is_open = false
+  for step in steps {
+    letters = step.part.pattern.letters
+    if is_open or (step.kind is :explained and letters.ends_with("e")) {
+      total += step.part.letters.count("b")
+    }
+
+    if letters.ends_with("_e") { is_open = step.kind is :explained }
+  }
+
+  total
+}
+
 fn best_of_all(all: [Pattern], letters: Str, said: [Text]) -> List<Part> {
   splits = all_splits(all, letters, said, none)
   best = splits.min_by(
     steps => (
       steps.filter(it => it.kind is :unexplained).sum(it => 1 + it.part.sounds.words().count()),
       steps.count(it => it.kind is :explained),
+      consonants_spanned(steps),
       steps.map(it => it.rank),
     )
   ) else panic("any word can be left unexplained")
@@ -195,15 +211,17 @@ fn split_with(patterns: Str, spelling: Str, pronunciation: Str) -> Text {
   describe(course, align(course, spelling, pronunciation))
 }
 
-// Each row is settled by the next of the preferences in NOTES.md.
+// The rows are settled by the preferences in NOTES.md, in their order.
 test split_with {
-  "x=K x=K.S", "ax", "AE K S"             => "a=AE? x=K.S"
-  "s=S t=T r=R st=S.T", "str", "S T R"    => "st=S.T r=R"
-  "s=S tr=T.R st=S.T r=R", "str", "S T R" => "st=S.T r=R"
-  "a=EY te=T a_e=EY t=T", "ate", "EY T"   => "a=EY(a_e) t=T e=(a_e)"
-  "l= l=L", "ll", "L"                     => "l= l=L"
-  "l=L", "ll", "L"                        => "l=L l=?"
-  "n=N", "ano", "N N"                     => "a=? n=N o=N?"
+  "x=K x=K.S", "ax", "AE K S"                   => "a=AE? x=K.S"
+  "s=S t=T r=R st=S.T", "str", "S T R"          => "st=S.T r=R"
+  "i=IH v=V ve=V er=ER r=ER", "iver", "IH V ER" => "i=IH v=V er=ER"
+  "a=EY a_e=EY s=S t=T te=T", "aste", "EY S T"  => "a=EY s=S te=T"
+  "s=S tr=T.R st=S.T r=R", "str", "S T R"       => "st=S.T r=R"
+  "a=EY te=T a_e=EY t=T", "ate", "EY T"         => "a=EY(a_e) t=T e=(a_e)"
+  "l= l=L", "ll", "L"                           => "l= l=L"
+  "l=L", "ll", "L"                              => "l=L l=?"
+  "n=N", "ano", "N N"                           => "a=? n=N o=N?"
 }
 
 // The model shares any mistake in the rule for ties. So this builds words as English does, from a
