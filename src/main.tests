@@ -1120,3 +1120,30 @@ test "paper has er, and no silent e, though r can say ER" with scenarios {
     }
   })
 }
+
+test "teasing is built from tease, and never from teas" with scenarios {
+  with_server(() => {
+    tutor = log_in("head")
+    add_sample_course(tutor)
+    add_sample_settings(tutor)
+    set_patterns(tutor, "se=Z")
+    list_words(tutor, """
+      tea=T.IY teas=T.IY.Z tease=T.IY.Z teasing=T.IY.Z.IH.NG
+      plea=P.L.IY pleas=P.L.IY.Z please=P.L.IY.Z pleased=P.L.IY.Z.D
+      paint=P.EY.N.T painting=P.EY.N.T.IH.NG paintings=P.EY.N.T.IH.NG.Z
+      """)
+
+    (ann, _) = enroll_with(tutor, "ann", "first-sounds suffixes vowel-teams")
+    expect marked(ann, "tease teasing please pleased")
+      == (0, "tea[se] tea[s][ing] plea[se] plea[s][ed]")
+    expect marked(ann, "teas paintings") == (100, "teas paintings")
+    expect patterns_in(tutor, "paintings") == "p ai n t -ing -s"
+
+    _ = tutor.delete("/words/teasing")
+    expect unknown_in(draft(tutor, "teasing")) == ["teasing 1 (T IY Z IH NG, tease, -ing, drop_e)"]
+    _ = tutor.delete("/words/tease")
+    expect unknown_in(draft(tutor, "teasing")) == ["teasing 1"]
+    list_words(tutor, "teasing=T.IY.Z.IH.NG")
+    expect patterns_in(tutor, "teasing") == "t ea s i ng"
+  })
+}
