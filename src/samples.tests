@@ -59,7 +59,7 @@ pub fn describe(course: Course, parts: [Part]) -> Text {
 }
 
 // Longest first. They overlap, so that a word can often be built in several ways.
-pub const all_suffixes = "-ted=D -ed=D -ed=I.D -te=T -d=D -e=I -y=I"
+pub const all_suffixes = "-ted=D -ed=D -ed=I.D -te=T -d=D -e=I -s=Z -s=S -y=I"
 
 pub fn one_of(edit rng: random.Rng, choices: Str) -> Text {
   items = choices.words().list()
@@ -68,7 +68,7 @@ pub fn one_of(edit rng: random.Rng, choices: Str) -> Text {
 
 // Lists words that are built on each other, many of them nearly by the rules but not quite.
 pub fn word_family(edit rng: random.Rng) -> Course {
-  var course = course_with("{all_suffixes} a=A a_e=A d=D e=I t=T ty=T.I ue=U y=I de=D")
+  var course = course_with("{all_suffixes} a=A a_e=A d=D e=I t=T ty=T.I ue=U y=I de=D s=Z se=Z")
   for rule in SuffixRule.all {
     var suffixes = List<Text>()
     for _ in 0..8 {
@@ -91,14 +91,28 @@ pub fn word_family(edit rng: random.Rng) -> Course {
       new = Pattern { letters: stem + suffix.letters[1..], sounds: "{base.sounds} {suffix.sounds}" }
     }
 
-    others = course.words.read(new.letters, word => copy word.pronunciations.first_items(3)) else []
-    course.words.put(new.letters, Word {
-      pronunciations: others + [new.sounds],
-      may_have_suffix: rng.below(10) > 0,
-    })
-
+    list_word(edit course, new, may_have_suffix: rng.below(10) > 0)
     listed.push(new)
   }
 
+  // Words like "teas", "tease" and "teasing". Some end in a sound that -s doesn't have.
+  for _ in 0..3 {
+    base = listed[rng.below(listed.size)]
+    suffix = pattern(one_of(edit rng, all_suffixes))
+    said = "{base.sounds} {one_of(edit rng, "Z Z S ZH")}"
+    ending = one_of(edit rng, "s s ss") + suffix.letters[1..]
+    for (letters, sounds) in [("s", said), ("se", said), (ending, "{said} {suffix.sounds}")] {
+      if rng.below(5) == 0 { continue }
+      new = Pattern { letters: base.letters + letters, sounds }
+      list_word(edit course, new, may_have_suffix: rng.below(4) > 0)
+    }
+  }
+
   course
+}
+
+// A word that's already listed keeps up to three of its other pronunciations.
+fn list_word(edit course: Course, new: Pattern, may_have_suffix: Bool) {
+  others = course.words.read(new.letters, word => copy word.pronunciations.first_items(3)) else []
+  course.words.put(new.letters, Word { pronunciations: others + [new.sounds], may_have_suffix })
 }

@@ -232,6 +232,24 @@ test "taking suffixes off agrees with adding them" (seed: u64) {
   }
 }
 
+// The harm: a student is credited with an -s in the middle of a word, where it's no suffix at all.
+test "nothing follows -s in a split" (seed: u64) {
+  var rng = random.new(seed)
+  var course = word_family(edit rng)
+  for rule in SuffixRule.all {
+    // As in English, adding -s changes no letters.
+    suffixes = course.suffixes_for(rule).filter(suffix => suffix != "-s")
+    course.suffix_rules.put(rule.name, RuleUse { suffixes })
+  }
+
+  for (spelling, word) in course.words.all().to_list() {
+    for said in word.pronunciations {
+      parts = split(course, spelling, said)
+      expect parts[..parts.size - 1].all(part => part.pattern.letters != "-s")
+    }
+  }
+}
+
 test "a suffix can have the most letters that a pattern can, and leave just one" {
   var course = course_with("a=A -bcdéfghi=B")
   add_words(edit course, "a=A abcdéfghi=A.B")
