@@ -47,6 +47,9 @@
 - A suffix comes off only if the rest is a listed word, and its sounds followed by the suffix's are
   this word's. So "hopefully" needs `-ly` to be able to say just "IY". A tutor sets
   `may_have_suffix` to false for a word like "corner".
+- A word whose letters and sounds are a listed word's plus -s is never the base for a suffix, in a split or
+  a draft, unless its `may_have_suffix` is false. So "teasing" isn't built from "teas". That's asked of each
+  pronunciation, with the sounds that the course gives -s.
 - A suffix that needs no rule never cuts an ee, so "weed" isn't built from "we". Nor does it cut ae,
   ie, oe, ue or ye if the word up to that e is listed with the same sounds, so "pies" isn't from "pi".
 - If a word could be built in several ways, one that needs no rule comes first, then doubling, drop e

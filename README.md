@@ -112,6 +112,9 @@ That rule goes by letters, and knows nothing of syllables. So an e that really i
 a pattern that happens to fit: "taste" loses its a_e if the course has te as T, and so does "James" if
 it has es as Z. `GET /words/:word` shows the split, and a word that's split wrongly can be taught whole.
 
+Nothing is built on a word that's a listed word and -s, so "teasing" is "tease" and -ing, and never "teas"
+and -ing. For "newsy" to come from "news", list "news" with `may_have_suffix` set to false.
+
 ## Routes
 
 Bodies are JSON, and callers send the token from `/join` or `/login` as a bearer token. Anyone may
@@ -207,7 +210,7 @@ Only tested:
   of every possible split, counting unexplained letters and sounds, then patterns, then ties. Generated
   words like "paper", "table" and "nose" are also compared with the patterns that they were built from.
 - Finding suffixes, which is compared with adding each suffix to each word of a generated list, and
-  that a suffix doesn't hide a vowel team.
+  that a suffix neither hides a vowel team nor follows -s.
 - Which drafts a word has, and that it's split as its draft said once it's listed. On generated courses,
   that's compared with listing the word with each possible pronunciation, and reading its split.
 - That settings change no report, that `unknown` has no repeats and settles ties by first appearance, and

@@ -130,7 +130,7 @@ pub fn derivation(course: Course, spelling: Str, pronunciation: Str) -> Derivati
       base_sounds = pronunciation.strip_suffix(" {suffix.sounds}") else continue
       base = base_of(course, spelling, suffix, rule) else continue
       if rule is none and cuts_vowel_team(course, base, base_sounds, suffix.letters) { continue }
-      if is_listed(course, base, base_sounds) {
+      if is_listed(course, base, base_sounds) and not has_suffix_s(course, base, base_sounds) {
         return Derivation { base, base_sounds, suffix, rule }
       }
     }
@@ -148,8 +148,9 @@ pub fn derivations(course: Course, spelling: Str) -> Map<Text, Derivation> {
     for same_letters in suffixes.chunks_by(suffix => suffix.letters.size) {
       base = base_of(course, spelling, same_letters[0], rule) else continue
       word = course.words.get(base) else continue
+      usable = word.pronunciations.filter(said => not has_suffix_s(course, base, said))
       for suffix in same_letters {
-        for base_sounds in word.pronunciations {
+        for base_sounds in usable {
           if rule is none and cuts_vowel_team(course, base, base_sounds, suffix.letters) {
             continue
           }
@@ -175,6 +176,16 @@ fn base_of(course: Course, spelling: Str, suffix: Part, rule: SuffixRule?) -> Sp
 
 fn is_listed(course: Course, spelling: Str, pronunciation: Str) -> Bool {
   course.words.get(spelling) is some(word) and word.pronunciations.any(it => it == pronunciation)
+}
+
+// Whether this word is another listed word and -s. Nothing is built on such a word, so "teasing"
+// doesn't come from "teas".
+fn has_suffix_s(course: Course, spelling: Str, pronunciation: Str) -> Bool {
+  stem = spelling.strip_suffix("s") else return false
+  course.words.read(spelling, word => word.may_have_suffix) == true
+    and course.patterns_for("-s").any(suffix => {
+      pronunciation.strip_suffix(" {suffix.sounds}") is some(said) and is_listed(course, stem, said)
+    })
 }
 
 // Whether the suffix's e really belongs to the vowel before it. "Goes" is go and -es, but "weed"

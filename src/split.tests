@@ -69,6 +69,14 @@ test "a tutor can say that a word has no suffix" {
   expect split_in(course, "corner") == "c=K or=AO.R n=N er=ER"
 }
 
+test "a word that only looks like another and -s is a base once a tutor says so" {
+  var course = english()
+  add_words(edit course, "new=N.UW news=N.UW.Z newsy=N.UW.Z.IY")
+  expect not split_in(course, "newsy").contains("(-")
+  expect course.words.update("news", word => word.may_have_suffix = false)
+  expect split_in(course, "newsy") == "n=N ew=UW? s=Z y=IY(-y)"
+}
+
 test "the check refuses a split that loses or changes a letter or a sound" {
   parts = split(english(), "hop", "HH AA P")
   expect not is_faithful(parts, "hip", "HH AA P") and not is_faithful(parts, "hop", "HH OW P")
@@ -187,6 +195,7 @@ fn modeled_split(course: Course, spelling: Str, said: Str) -> List<Part> {
         if stem + suffix.letters[1..] != spelling { continue }
         base_said =
           word.pronunciations.first_where(it => "{it} {suffix.sounds}" == said) else continue
+        if word.may_have_suffix and with_s(course).has((base, base_said)) { continue }
         if rule is none and is_inside_team(course, spelling, stem.size, base_said) { continue }
         return with_suffix(modeled_split(course, base, base_said), stem, suffix, rule) else whole
       }
@@ -194,6 +203,13 @@ fn modeled_split(course: Course, spelling: Str, said: Str) -> List<Part> {
   }
 
   whole
+}
+
+// Returns the letters and sounds of each listed word with -s added.
+fn with_s(course: Course) -> List<(Text, Text)> {
+  course.words.all().to_list().flat_map(((spelling, word)) => {
+    word.pronunciations.flat_map(said => ["S", "Z"].map(s => ("{spelling}s", "{said} {s}")))
+  })
 }
 
 fn is_inside_team(course: Course, spelling: Str, cut: Size, said: Pronunciation) -> Bool {
