@@ -1147,3 +1147,65 @@ test "teasing is built from tease, and never from teas" with scenarios {
     expect patterns_in(tutor, "teasing") == "t ea s i ng"
   })
 }
+
+test "recording an edited lesson again keeps what was taken out of it" with scenarios {
+  with_server(() => {
+    tutor = log_in("head")
+    add_sample_course(tutor)
+    (bob, id) = enroll_with(tutor, "bob", "first-sounds digraphs")
+    first_at = bob.get("/students/me/lessons").text_at("items.1.at")
+    wait(1m)
+
+    set_patterns(tutor, "wh=W")
+    list_words(tutor, "whack=W.AE.K")
+    save_lesson(tutor, "digraphs", "ch=CH ff=F ll=L ng=NG sh=SH ss=S th=TH th=DH wh=W")
+    advised = check(bob, "whack duck")
+    expect advised.int_at("share.percent") == 50 and advised.text_at("next_lesson.id") == "digraphs"
+    expect advised.json_at("next_lesson.words") == `["whack"]`
+
+    path = "/students/{id}/lessons/digraphs"
+    recorded = tutor.put(path, "")
+    expect marked(bob, "whack duck") == (100, "whack duck")
+    expect recorded.int_at("taught.size") == 10 and recorded.json_at("taught.1") == ck
+    expect recorded.text_at("title") == "On digraphs" and recorded.text_at("at") > first_at
+
+    kill()
+    start([])
+    expect bob.get("/students/me/lessons").json_at("items.1") == recorded.body
+    expect marked(bob, "whack duck") == (100, "whack duck")
+
+    expect tutor.delete(path).status() == 204 and tutor.put(path, "").status() == 200
+    expect marked(bob, "whack duck") == (0, "wha[ck] du[ck]")
+  })
+}
+
+test "recording a lesson with a deleted one's id keeps what that one taught" with scenarios {
+  with_server(() => {
+    tutor = log_in("head")
+    add_sample_course(tutor)
+    (cy, id) = enroll_with(tutor, "cy", "first-sounds suffixes doubling")
+    expect tutor.delete("/lessons/doubling").status() == 204
+    save_lesson(tutor, "doubling", "c=S")
+    expect tutor.put("/students/{id}/lessons/doubling", "").status() == 200
+    expect marked(cy, "hopping") == (100, "hopping")
+  })
+}
+
+test "a student's copy of a lesson can't grow past 200 items" with scenarios {
+  with_server(() => {
+    (tutor, (cy, id)) = (log_in("head"), enroll("cy"))
+    spellings = List.filled_by(201, number => "w{number}")
+    list_words(tutor, spellings.map(it => "{it}=W").join(" "))
+    save_lesson(tutor, "long", spellings[..200].join(" "))
+    for _ in 0..2 {
+      expect tutor.put("/students/{id}/lessons/long", "").status() == 200
+    }
+
+    before = cy.get("/students/me/lessons").body
+
+    wait(1m)
+    save_lesson(tutor, "long", spellings[1..].join(" "))
+    expect tutor.put("/students/{id}/lessons/long", "").status() == 409
+    expect cy.get("/students/me/lessons").body == before
+  })
+}
