@@ -25,7 +25,8 @@ import ./routes/words
 import ./state { database, head_tutor_role, tutor_role }
 
 // So a student's record can only be read for that student or a tutor, whichever route tries.
-claim never uses private_rows.read_as except [access.student_for]
+// The rules read the rows that a change edits, but only to allow it or refuse it.
+claim never uses private_rows.read_as except [access.student_for, state.State.rules]
 
 // So however many passages are sent, by whichever route, each waits until there's room for it.
 claim before report.assess(_, _, _) inside slots.run_when_free_by_size { true }

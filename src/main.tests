@@ -391,7 +391,9 @@ test "what each student can read follows a plain copy of their record" (actions:
         :record(pupil, topic) => {
           reply = tutor.put("/students/{students[Int(pupil)].1}/lessons/{topic.name}", "")
           expect reply.status() == if lessons.has(topic) { 200 } else { 404 }
-          if lessons.get(topic) is some(words) { records[(pupil, topic)] = words }
+          if lessons.get(topic) is some(words) {
+            records.get_or_insert((pupil, topic), []) += words
+          }
         }
         :take_back(pupil, topic) => {
           status = if records.swap_remove((pupil, topic)) is none { 404 } else { 204 }

@@ -4,7 +4,7 @@ import server/private_rows { Private }
 import server/saved_state { Tx }
 import server/store
 import ./course { Course }
-import ./lessons { LessonId, TaughtLesson }
+import ./lessons { LessonId, Skill, TaughtLesson }
 
 // A member with no role is a student.
 pub const tutor_role = 1
@@ -157,6 +157,13 @@ pub State is saved_state.Stored {
       tx.keeps_rule("a student is credited with just what the lesson teaches", as_taught)
     proved require kept_as_taught
 
+    only_grows = taught.all_changes(before.taught, (_, was, now) => {
+      now is none or Set.of(skills_in(now)).has_all(Set.of(skills_in(was)))
+    })
+
+    kept_only_grows = tx.keeps_rule("a student's copy of a lesson loses nothing", only_grows)
+    proved require kept_only_grows
+
     // Rows outlast their lessons, so the limit on lessons doesn't bound them.
     within_limit = taught.all_changes(
       before.taught,
@@ -168,6 +175,12 @@ pub State is saved_state.Stored {
       message: "That student's record is full.",
     )
   }
+}
+
+// This reads anyone's row, so main.stet lets only `State.rules` call it.
+fn skills_in(row: Private<TaughtLesson>?) -> List<Skill> {
+  stored = row else return []
+  (stored.read(private_rows.read_as(stored.owner)) else panic("its owner can read it")).skills
 }
 
 // Whether this change gave a lesson that id, and moved the student's copy of it there as it was.

@@ -75,6 +75,13 @@ test "a student is credited with just what the lesson teaches" {
   expect not is_allowed(tutor_role, state => credit(edit state, "bo", lesson))
 }
 
+test "a student's copy of a lesson loses nothing, though it can be taken back" {
+  var before = with_lesson()
+  credit(edit before, "bo", Lesson { ..lesson, teaches: [:suffix_rule(:drop_e)] })
+  expect not is_allowed(tutor_role, before, state => credit(edit state, "bo", lesson))
+  expect is_allowed(tutor_role, before, state => state.taught.remove(("bo", "a")))
+}
+
 // Bo had lesson "a" before it was edited, and Cy had it afterward. Di has had only a deleted
 // lesson.
 fn with_records() -> State {
