@@ -30,6 +30,8 @@
     changes nothing.
 13. A rename never changes what I've been taught, or when. I have the lesson under its new id just if I
     had it under the old one.
+14. Recording a lesson never takes away anything that I was taught, and credits me only with what it
+    teaches. Once my next lesson is recorded, the words that it promised are readable.
 
 ## Other rules
 
@@ -75,8 +77,9 @@
   accents don't combine with it into one character can't be listed, which rules out most Hindi words.
 - Sounds are compared exactly, so "AH0" isn't "AH".
 - A student's record keeps each lesson as it was when it was recorded, even if it's later edited or
-  deleted. Recording it again replaces that copy. A rename changes only the copy's id, and goes by id
-  alone, so it also moves a copy of an earlier, deleted lesson that had the same id.
+  deleted. Recording it again puts what's new after what that copy has. A rename changes only the copy's
+  id, and goes by id alone, so it also moves a copy of an earlier, deleted lesson that had the same id.
+- The next lesson is suggested even if recording it would get 409, because the copy or the record is full.
 - A lesson can't be renamed to an id that's in the course or in any student's record, unless it's its own.
 - A lesson can teach only words and patterns that are in the course, and those can't be removed
   while it does. Lessons at the same position go by id.
@@ -98,8 +101,8 @@
   even the last one may leave.
 - The limits are 100,000 bytes in a passage; 250,000 words, 5,000 to a batch, each of up to 48
   letters and 4 pronunciations of 48 sounds; 5,000 groups of up to 8 letters, each with 16
-  alternatives; 100 keys in a setting's `after`; 500 lessons of 200 items; and 1,000 lessons in a record.
-  A body may be 1 MB for words, 512,000 bytes for a setting, and 64 KiB for the rest of the course.
+  alternatives; 100 keys in a setting's `after`; 500 lessons of 200 items; and 1,000 lessons in a record,
+  of 200 items each. A body may be 1 MB for words, 512,000 bytes for a setting, and 64 KiB for the rest of the course.
 - Checks and drafts share one queue, and take turns once 450,000 bytes of passages are being read, or
   200,000 for one member. One that has waited 20 seconds gets 429 `busy`. A member's 17th request at once
   gets 429 too.

@@ -79,6 +79,9 @@ A suffix is drafted with each of its sounds, unless it has a setting. The sample
   `GET /members`, reads the old account's `GET /students/:student/lessons`, and records those lessons
   for the new one. That credits each lesson as it is now, so first teach anything that's been added to
   it since. The old account and its record stay.
+- **Recording a lesson again only adds to the student's copy,** which gets the lesson's present title and a
+  new `at`. So does recording one that has a deleted lesson's id. If the copy would then have over 200 items,
+  it gets 409 and nothing changes. To remove something, take the lesson back and record it afresh.
 - **A rename rewrites every student's copy of the lesson in one save,** and other writes wait for it. For
   4,000 students that takes about 0.1 s with a lesson of nine patterns, and 0.7 s with one of 200. It's
   refused, and changes nothing, if it needs over 2 s of CPU time, 256 MiB of memory, or the 64 MiB that the

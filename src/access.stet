@@ -42,9 +42,11 @@ pub fn Student.lessons_taught(self, state: State) -> List<(Text, TaughtLesson)> 
     if @recorded(state, id) is some(lesson) { result.has((id, lesson)) }
   }
 
-  state.taught.all().under(@id()).to_list().map((((_, id), stored)) => {
-    (id, stored.read(@reader) else panic("a row is kept under its owner's id"))
-  })
+  state.taught.all().under(@id()).to_list().map((((_, id), stored)) => (id, @open(stored)))
+}
+
+fn Student.open(self, stored: Private<TaughtLesson>) -> TaughtLesson {
+  stored.read(@reader) else panic("a row is kept under its owner's id")
 }
 
 // Returns all that the student has been taught.
@@ -56,6 +58,19 @@ pub fn Student.skills(self, state: State) -> Set<Skill> {
   }
 
   Set.of(@lessons_taught(state).flat_map(((_, lesson)) => lesson.skills))
+}
+
+// Adds what the lesson now teaches to the student's copy of it, and returns that copy.
+pub fn Student.record(self, edit state: State, id: Text, at: Moment) -> TaughtLesson {
+  lesson = error.found(state.course.lessons.get(id))
+  key: (Text, Text) = (@id(), id)
+  taught = match state.taught.get(key) {
+    some(stored) => lesson.taught_at(at, had: @open(stored).skills)
+    none => lesson.taught_at(at)
+  }
+
+  state.taught.put(key, Private(@id(), taught))
+  taught
 }
 
 // Nothing calls this. It proves that a rename neither gives a student a skill nor takes one away.

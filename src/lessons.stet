@@ -17,13 +17,16 @@ pub type Skills = List<Skill> where it.size <= 200, "must have at most 200 items
 
 pub data Lesson { title: Title, position: Position, teaches: Skills }
 
-// A lesson as it was when a student had it. It's a copy, so that a later edit to the lesson can't
-// credit the student with something that they weren't taught.
+// All that a lesson held, each time that a student had it. It's a copy, so that a later edit to the
+// lesson can't change what the student was taught.
 pub data TaughtLesson { title: Text, skills: List<Skill>, at: Moment }
 
-pub fn Lesson.taught_at(self, at: Moment) -> TaughtLesson {
+// `had` is what the student's earlier copy holds, if they have one.
+pub fn Lesson.taught_at(self, at: Moment, had: [Skill] = []) -> TaughtLesson {
   // `State.rules` calls this too, so it wouldn't notice a slip here.
-  claim result.skills == @teaches
+  claim every skill: Skill {
+    result.skills.has(skill) == (had.has(skill) or @teaches.has(skill))
+  }
 
-  TaughtLesson { title: @title, skills: @teaches, at }
+  TaughtLesson { title: @title, skills: had + @teaches.filter(skill => not had.has(skill)), at }
 }

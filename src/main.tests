@@ -1193,6 +1193,22 @@ test "recording a lesson with a deleted one's id keeps what that one taught" wit
   })
 }
 
+test "a lesson that's edited and recorded by two tutors at once keeps all that it had"
+    with scenarios {
+  with_server(() => {
+    Class { tutor, ann, ann_id, .. } = set_up_one_lesson()
+    added = [y_to_i, `{"suffix_rule":"double_consonant"}`]
+    replies = simulate(only: [], () => tasks.map_index(2, i => {
+      _ = put_lesson(tutor, "e", 1, [added[i]])
+      tutor.put("/students/{ann_id}/lessons/e", "").json_at("taught")
+    }))
+
+    kept = ann.get("/students/me/lessons").json_at("items.0.taught")
+    expect kept.contains(drop_e) and replies.has(kept)
+    for reply in replies { expect kept.starts_with(reply.trim_suffix("]")) }
+  })
+}
+
 test "a student's copy of a lesson can't grow past 200 items" with scenarios {
   with_server(() => {
     (tutor, (cy, id)) = (log_in("head"), enroll("cy"))

@@ -147,9 +147,10 @@ pub State is saved_state.Stored {
       tx.keeps_rule("only a tutor changes what a student has been taught", recorded_by_tutor)
     proved require kept_recorded_by_tutor
 
-    as_taught = taught.all_changes(before.taught, ((student, id), _, new) => {
+    as_taught = taught.all_changes(before.taught, ((student, id), was, new) => {
       new is none
-        or (lessons.get(id) is some(lesson) and new == Private(student, lesson.taught_at(tx.now)))
+        or (lessons.get(id) is some(lesson)
+          and new == Private(student, lesson.taught_at(tx.now, had: skills_in(was))))
         or follows_a_rename(before, after, student, id)
     })
 
@@ -158,11 +159,17 @@ pub State is saved_state.Stored {
     proved require kept_as_taught
 
     only_grows = taught.all_changes(before.taught, (_, was, now) => {
-      now is none or Set.of(skills_in(now)).has_all(Set.of(skills_in(was)))
+      now is none or skills_in(was).all(skill => skills_in(now).has(skill))
     })
 
     kept_only_grows = tx.keeps_rule("a student's copy of a lesson loses nothing", only_grows)
     proved require kept_only_grows
+
+    tx.guard_rule(
+      "a student's copy of a lesson has a limit",
+      taught.all_changes(before.taught, (_, _, new) => skills_in(new).size <= 200),
+      message: "That student's copy of the lesson would have over 200 items.",
+    )
 
     // Rows outlast their lessons, so the limit on lessons doesn't bound them.
     within_limit = taught.all_changes(
@@ -178,7 +185,7 @@ pub State is saved_state.Stored {
 }
 
 // This reads anyone's row, so main.stet lets only `State.rules` call it.
-fn skills_in(row: Private<TaughtLesson>?) -> List<Skill> {
+fn skills_in(row: Private<TaughtLesson>?) -> [Skill] {
   stored = row else return []
   (stored.read(private_rows.read_as(stored.owner)) else panic("its owner can read it")).skills
 }

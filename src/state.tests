@@ -82,6 +82,15 @@ test "a student's copy of a lesson loses nothing, though it can be taken back" {
   expect is_allowed(tutor_role, before, state => state.taught.remove(("bo", "a")))
 }
 
+test "a lesson that's recorded again adds just what it teaches" {
+  var before = with_lesson()
+  credit(edit before, "bo", Lesson { ..lesson, teaches: [:suffix_rule(:drop_e)] })
+  both = Lesson { ..lesson, teaches: [Skill.suffix_rule(:drop_e)] + lesson.teaches }
+  expect is_allowed(tutor_role, before, state => credit(edit state, "bo", both))
+  more = Lesson { ..lesson, teaches: both.teaches + [:suffix_rule(:y_to_i)] }
+  expect not is_allowed(tutor_role, before, state => credit(edit state, "bo", more))
+}
+
 // Bo had lesson "a" before it was edited, and Cy had it afterward. Di has had only a deleted
 // lesson.
 fn with_records() -> State {

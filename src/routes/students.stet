@@ -3,7 +3,6 @@ import error
 import json { Json }
 import server/http { Request, Response, SignedIn, Staff }
 import server/members
-import server/private_rows { Private }
 import server/verbs { Verbs }
 import /src/access
 import /src/lessons { LessonId, Skill, TaughtLesson }
@@ -51,14 +50,12 @@ fn list_taught(caller: SignedIn<Text>, request: Request, student: Str) -> Record
   })
 }
 
-// Records that the student has had the lesson as it now stands, in place of any earlier version.
+// Records that the student has had the lesson as it now stands, as well as any earlier version.
 fn record(tutor: Staff<Text>, request: Request, student: Str, lesson: LessonId) -> Response {
+  allowed = access.student_for(http.caller_of_staff(tutor), student)
   database.write(request, tutor, (state, tx) => {
-    id = access.id_for(tx.user_id, student)
-    _ = error.found(tx.members.get(id))
-    taught = error.found(state.course.lessons.get(lesson)).taught_at(tx.now)
-    state.taught.put((id, lesson), Private(id, taught))
-    http.json_of(200, view(lesson, taught))
+    _ = error.found(tx.members.get(allowed.id()))
+    http.json_of(200, view(lesson, allowed.record(edit state, lesson, tx.now)))
   })
 }
 
