@@ -166,9 +166,8 @@ words and splits, these are proved for every passage and course:
   every word is readable.
 - No lesson in the course unlocks more words than the suggested one, none at an earlier position
   unlocks as many, and one is suggested if any unlocks a word. Its `words` are exactly those that it
-  would make readable. All of this assumes that the student keeps what they've already been taught.
-  They may not: if they had the lesson before it was edited, recording it again takes away whatever
-  was removed from it, and a promised word can stay unreadable.
+  would make readable. Once it's recorded, with the course unchanged, those words are readable, and so is
+  each that was readable before.
 - `to_teach` has just what the words need, most needed first. Each comes once, with its count and
   first lesson.
 - Drafting gives as `unknown` just the words that any student's check calls unknown, with the same
@@ -186,8 +185,9 @@ appoints tutors is only tested.
   rest of the reply, or how long it takes.
 - On every route, only a tutor changes the course, adds to a record, or changes someone else's. That a
   student can delete from their own record only by leaving is tested, and not proved.
-- A student is credited with just what the lesson held when it was recorded, and only a rename moves
-  that copy to another id.
+- On every route, a student's copy of a lesson gains just what the lesson holds when it's recorded, and loses
+  nothing unless the whole copy is removed. Only a rename moves it to another id. Recording a lesson changes
+  no other copy.
 - A rename moves the lesson and every student's copy of it to the new id, as they were, and changes
   nothing else. So nobody gains or loses anything that they were taught. It's refused, with nothing
   changed, if the lesson isn't in the course, or another lesson has the new id in the course or in a

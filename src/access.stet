@@ -3,7 +3,10 @@ import error
 import server/http { SignedIn }
 import server/private_rows { Private, Reader }
 import ./lessons { LessonId, Skill, TaughtLesson }
+import ./report
 import ./state { State, tutor_role }
+import ./verdict
+import ./advice
 
 // The right to see one student's record.
 pub check Student { reader: Reader }
@@ -35,6 +38,12 @@ spec fn Student.recorded(self, state: State, lesson: Text) -> TaughtLesson? {
   (try state.taught.row((@reader.owner, lesson))).read(@reader)
 }
 
+spec fn Student.was_taught(self, state: State, skill: Skill) -> Bool {
+  any id: Text {
+    @recorded(state, id) is some(lesson) and lesson.skills.has(skill)
+  }
+}
+
 // Returns the lessons that the student has had, each with its id.
 pub fn Student.lessons_taught(self, state: State) -> List<(Text, TaughtLesson)> {
   claim every (id, lesson) in result { @recorded(state, id) == lesson }
@@ -51,17 +60,23 @@ fn Student.open(self, stored: Private<TaughtLesson>) -> TaughtLesson {
 
 // Returns all that the student has been taught.
 pub fn Student.skills(self, state: State) -> Set<Skill> {
-  claim every skill: Skill {
-    result.has(skill) == any id: Text {
-      @recorded(state, id) is some(lesson) and lesson.skills.has(skill)
-    }
-  }
+  claim every skill: Skill { result.has(skill) == @was_taught(state, skill) }
 
   Set.of(@lessons_taught(state).flat_map(((_, lesson)) => lesson.skills))
 }
 
 // Adds what the lesson now teaches to the student's copy of it, and returns that copy.
 pub fn Student.record(self, edit state: State, id: Text, at: Moment) -> TaughtLesson {
+  claim succeeds == (old state).course.lessons.has(id)
+  claim identical(state.course, (old state).course)
+  claim state.taught.differs_only_at((old state).taught, (@id(), id))
+  claim if succeeds { @recorded(state, id) == result and result.at == at }
+  claim if state.course.lessons.row(id) is some(lesson) {
+    every skill: Skill {
+      @was_taught(state, skill) == (@was_taught(old state, skill) or lesson.teaches.has(skill))
+    }
+  }
+
   lesson = error.found(state.course.lessons.get(id))
   key: (Text, Text) = (@id(), id)
   taught = match state.taught.get(key) {
@@ -71,6 +86,38 @@ pub fn Student.record(self, edit state: State, id: Text, at: Moment) -> TaughtLe
 
   state.taught.put(key, Private(@id(), taught))
   taught
+}
+
+// Nothing calls this. It proves that once the next lesson is recorded, the student can read each
+// word that it promised, and each that they could read before.
+pub fn the_next_lesson_keeps_its_promise(
+  edit state: State,
+  student: Student,
+  passage: Str,
+  at: Moment,
+  place: Size,
+) -> Bool {
+  claim succeeds and result
+
+  known = student.skills(state)
+  before = report.assess(state.course, known, passage)
+  next = before.next_lesson else return true
+  word = before.words.get(place) else return true
+  if word.verdict is not :readable and not next.words.has(word.spelling) { return true }
+  prove state.course.sequence()
+    .any(((id, each)) => id == next.id and advice.describes(next, each, before.words))
+  lesson = state.course.lessons.get(next.id) else return false
+  prove advice.describes(next, lesson, before.words)
+  split_word = verdict.look_up(state.course, word.spelling)
+  prove word.is_true_of(split_word, known)
+
+  _ = student.record(edit state, next.id, at)
+  after = student.skills(state)
+  proof advice.the_listed_words_are_the_new_ones(
+    next, lesson, before.words, place, split_word, known, after,
+  )
+  proof verdict.teaching_never_takes_a_word_away(split_word, known, after)
+  split_word.verdict(after) is :readable
 }
 
 // Nothing calls this. It proves that a rename neither gives a student a skill nor takes one away.
