@@ -1227,3 +1227,35 @@ test "a student's copy of a lesson can't grow past 200 items" with scenarios {
     expect cy.get("/students/me/lessons").body == before
   })
 }
+
+fn restart_with_head(name: Str) {
+  start(["HEAD_TUTOR={name}", "HEAD_TUTOR_PASSWORD={name} password"])
+}
+
+// Returns a member who has logged in, and the path that appoints or dismisses them.
+fn log_in_with_path(name: Str) -> (TestClient, Text) {
+  reply = anonymous().post("/login", "name={name}&password={name}+password", :form)
+  (as_user(name).with_login(reply), "/tutors/{reply.text_at("id")}")
+}
+
+test "a head tutor can dismiss an earlier one, and never a later one" with scenarios {
+  with_server(() => {
+    ((head, head_path), (_, ann_id)) = (log_in_with_path("head"), enroll("ann"))
+    for name in ["second", "third", "third"] { restart_with_head(name) }
+    (second, second_path) = log_in_with_path("second")
+    (third, third_path) = log_in_with_path("third")
+
+    for (earlier, later) in [(head, second_path), (second, third_path)] {
+      expect earlier.delete(later).status() == 403 and earlier.put(later, "").status() == 403
+    }
+
+    expect head.get("/students/{ann_id}/lessons").status() == 200
+    expect second.delete(head_path).status() == 204
+    expect third.delete(second_path).status() == 204
+
+    if each(false, true) { restart_with_head("head") }
+    expect head.get("/students/{ann_id}/lessons").status() == 404
+    expect head.get("/lessons").status() == 403
+    expect head.get("/students/me/lessons").status() == 200
+  })
+}
