@@ -1259,3 +1259,60 @@ test "a head tutor can dismiss an earlier one, and never a later one" with scena
     expect head.get("/students/me/lessons").status() == 200
   })
 }
+
+type Head = head | second | third | fourth
+type Standing = head_tutor | tutor | member
+type Turn = restart_as(Head) | appoint(Head, Head) | dismiss(Head, Head) | leave(Head)
+type Turns = List<Turn> where it.size <= 10
+data Account { client: TestClient, path: Text, standing: Standing }
+
+test "whoever comes and goes, head tutors rank in the order that they were added" (turns: Turns)
+    with scenarios {
+  with_server(() => {
+    (_, ann_id) = enroll("ann")
+    var added = List<Head>(), accounts = Map<Head, Account>()
+    opening: List<Turn> = [:restart_as(:head), :restart_as(:second)]
+    closing: List<Turn> = [:restart_as(:fourth)] + Head.all.map(each => Turn.dismiss(:fourth, each))
+    for turn in opening + turns + closing {
+      match turn {
+        :restart_as(name) => {
+          restart_with_head(name.name)
+          if not added.has(name) {
+            added.push(name)
+            (client, path) = log_in_with_path(name.name)
+            accounts[name] = Account { client, path, standing: :head_tutor }
+          }
+        }
+        :appoint(by, whom) | :dismiss(by, whom) => {
+          caller = accounts.get(by) else continue
+          edit other = accounts.get(whom) else continue
+          is_earlier = added.find(whom) is some(at) and added[at + 1..].has(by)
+          may = caller.standing is :head_tutor and (other.standing is not :head_tutor or is_earlier)
+          reply = caller.client.call(
+            if turn is :appoint(_, _) { "PUT" } else { "DELETE" },
+            other.path,
+            "",
+          )
+          expect reply.status() == if may { 204 } else { 403 }
+          if may {
+            other.standing = if turn is :appoint(_, _) { :tutor } else { :member }
+          }
+        }
+        :leave(name) => {
+          account = accounts.swap_remove(name) else continue
+          expect account.client.delete("/me").status() == 204
+        }
+      }
+
+      for _, account in accounts {
+        statuses = [
+          account.client.get("/students/{ann_id}/lessons").status(),
+          check(account.client, "ship", ann_id).status(),
+          account.client.post("/words", ship).status(),
+        ]
+        expect statuses
+          == if account.standing is :member { [404, 404, 403] } else { [200, 200, 200] }
+      }
+    }
+  })
+}
