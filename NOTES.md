@@ -32,6 +32,7 @@
     had it under the old one.
 14. Recording a lesson never takes away anything that I was taught, and credits me only with what it
     teaches. Once my next lesson is recorded, the words that it promised are readable.
+15. A dismissed head tutor can see nobody else's record, and change nothing in the course.
 
 ## Other rules
 
@@ -97,8 +98,9 @@
 - A batch of words or patterns is saved whole or not at all, and can't name the same one twice.
 - One server has one course. Its tutors share it, and see every student.
 - Anyone may join, under any free name. Passwords aren't changed or reset.
-- Only a member can delete their account, which deletes its record. Nobody can dismiss a head tutor, but
-  even the last one may leave.
+- Only a member can delete their account, which deletes its record. Even the last head tutor may leave.
+- A head tutor can dismiss an earlier one, or appoint them, which leaves them an ordinary tutor. Nobody can do
+  either to themselves, or to a later head tutor who still has the role.
 - The limits are 100,000 bytes in a passage; 250,000 words, 5,000 to a batch, each of up to 48
   letters and 4 pronunciations of 48 sounds; 5,000 groups of up to 8 letters, each with 16
   alternatives; 100 keys in a setting's `after`; 500 lessons of 200 items; and 1,000 lessons in a record,

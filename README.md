@@ -74,7 +74,15 @@ A suffix is drafted with each of its sounds, unless it has a setting. The sample
 - **Set a memory limit,** as in `STET_MEMORY=2G`. Otherwise the limit is all that the container or the
   machine has, and replies that clients never read can hold a quarter of it.
 - **To get a new head tutor,** restart with a new `HEAD_TUTOR` and `HEAD_TUTOR_PASSWORD`. The name can't
-  be a member's, or one that `HEAD_TUTOR` has had before. Any earlier head tutor keeps the role.
+  be a member's, or one that `HEAD_TUTOR` has had before. Any earlier head tutor keeps the role until
+  they're dismissed.
+- **To shut out a head tutor,** who has left or whose password was stolen:
+  1. Get a new head tutor, as above, unless there's already one who was added later. Head tutors who were
+     added by a build that couldn't dismiss them are all equal, so one of those won't do.
+  2. Log in as the new one, and find the old one's id in `GET /members`.
+  3. Send `DELETE /tutors/:member` with that id. They're an ordinary member at once, and stay one even if
+     `HEAD_TUTOR` names them again.
+  4. Look over who else has `is_tutor` in `GET /members`, since anyone they appointed is still a tutor.
 - **A student who forgets their password** joins again under a new name. A tutor finds both ids in
   `GET /members`, reads the old account's `GET /students/:student/lessons`, and records those lessons
   for the new one. That credits each lesson as it is now, so first teach anything that's been added to
@@ -142,7 +150,7 @@ join, as a student. `:student` is a member's id, or `me`. sample/ has examples o
 | A tutor | `POST /lessons/:lesson/rename` | `{id}` changes the lesson's id, in the course and in every student's record. It gets 409 if another lesson has that id, or a record still has it from a deleted one. |
 | A tutor | `GET /lessons`, `/suffix-rules`, `/suffix-sounds` | |
 | A tutor | `GET /words`, `/patterns`, `/members` | In pages, by `?limit=` and `?from=` the last page's `next` |
-| The head tutor | `PUT`, `DELETE /tutors/:member` | Appoints or dismisses a tutor, by id |
+| A head tutor | `PUT`, `DELETE /tutors/:member` | Appoints or dismisses a tutor, by id. That may be an earlier head tutor, and gets 403 for a later one. |
 
 `sounds` is a list of alternatives, each of which is symbols with a space between them, in any
 notation: `["R IY D", "R EH D"]`. In a pattern, `""` is silent. A pattern's letters are written like
@@ -173,8 +181,8 @@ words and splits, these are proved for every passage and course:
 - Drafting gives as `unknown` just the words that any student's check calls unknown, with the same
   counts, most frequent first. Each entry in `ready` is an unlisted word with the sounds of its only draft.
 
-Proved about the stored data. These trust sign-in and the store's library. That only the head tutor
-appoints tutors is only tested.
+Proved about the stored data. These trust sign-in and the store's library. That only a head tutor
+appoints and dismisses tutors, and which head tutors can dismiss which, are only tested.
 
 - A check is of the passage that was sent, against exactly what the named student's record holds. That
   it's given the store's latest course and records is only tested.

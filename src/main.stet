@@ -22,7 +22,7 @@ import ./routes/students
 import ./routes/suffix_rules
 import ./routes/suffix_sounds
 import ./routes/words
-import ./state { database, head_tutor_role, tutor_role }
+import ./state { database, tutor_role }
 
 // So a student's record can only be read for that student or a tutor, whichever route tries.
 // The rules read the rows that a change edits, but only to allow it or refuse it.
@@ -57,7 +57,8 @@ fn main() {
   // Check the settings first, since opening the data may upgrade it, and that can't be undone.
   http_config.validate(host)
   with saved_state.Store = database.open(), slots.Slots = slots.SlotTable.new() {
-    members.add_admin_from_env("HEAD_TUTOR", "HEAD_TUTOR_PASSWORD", database, head_tutor_role)
+    role = accounts.new_head_tutor_role()
+    members.add_admin_from_env("HEAD_TUTOR", "HEAD_TUTOR_PASSWORD", database, role)
     cores.each(config.core_count(port), _ => {
       http.serve(
         host,

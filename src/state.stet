@@ -6,7 +6,7 @@ import server/store
 import ./course { Course }
 import ./lessons { LessonId, Skill, TaughtLesson }
 
-// A member with no role is a student.
+// A member with no role is a student. Head tutors have `head_tutor_role` or more.
 pub const tutor_role = 1
 pub const head_tutor_role = 2
 

@@ -38,6 +38,16 @@ fn leave(caller: SignedIn<Text>, request: Request) -> Response {
   members.delete_account(request, caller, password, database, password_grace: 600s)
 }
 
+// Returns a role above every member's, so that a new head tutor can dismiss any earlier one.
+pub fn new_head_tutor_role() -> Int {
+  var role = head_tutor_role, from = ""
+  loop {
+    page = database.members().list(from, 1_000)
+    for member in page.items { role = max(role, member.role + 1) }
+    from = page.next else return role
+  }
+}
+
 fn appoint(head: Staff<Text>, request: Request, member: Str) -> Response {
   set_role(head, request, member, tutor_role)
 }
@@ -48,6 +58,8 @@ fn dismiss(head: Staff<Text>, request: Request, member: Str) -> Response {
 
 fn set_role(head: Staff<Text>, request: Request, member: Str, role: Int) -> Response {
   if head.role < head_tutor_role { fail error.forbidden("only the head tutor may do that") }
+
+  // `as_staff` refuses to change anyone whose role isn't below the caller's.
   database.write(request, head, (_, tx) => {
     members.set_role(edit tx, member, role, members.as_staff(head), database)
     if role < tutor_role { tx.withhold_stored_responses(member) }
