@@ -1316,3 +1316,22 @@ test "whoever comes and goes, head tutors rank in the order that they were added
     }
   })
 }
+
+test "a pattern that the course lacks is marked as a guess" with scenarios {
+  with_server(() => {
+    tutor = log_in("head")
+    add_sample_course(tutor)
+    list_words(tutor, "apple=AE.P.AH.L school=S.K.UW.L ice=AY.S")
+    (ann, _) = enroll_with(tutor, "ann", ids_in(tutor.get("/lessons")).join(" "))
+    expect marked(ann, "apple school ice") == (0, "ap[p]l[e] sc[hoo]l i[c]e")
+
+    entries = [("p=AH", false), ("e=", false), ("hoo=UW", false), ("c=S", true)].map(
+      ((written, in_course)) => {
+        skill = json.encode(samples.skills(written).keys()[0])
+        "\{\"skill\":{skill},\"words\":1,\"lesson\":null,\"in_course\":{in_course}}"
+      }
+    )
+
+    expect check(ann, "apple school ice").json_at("to_teach") == "[{entries.join(",")}]"
+  })
+}
