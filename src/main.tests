@@ -1,5 +1,6 @@
 // These tests run the real server on a simulated network, disk and clock.
 import json
+import random
 import tasks
 import server/access_test { Customer }
 import server/request_search
@@ -1333,5 +1334,26 @@ test "a pattern that the course lacks is marked as a guess" with scenarios {
     )
 
     expect check(ann, "apple school ice").json_at("to_teach") == "[{entries.join(",")}]"
+  })
+}
+
+// The harm: a student takes a guess for a real pattern, or a tutor is sent to add one that's there.
+test "an entry of to_teach is in the course just if a lesson could teach it" (seed: u64)
+    with scenarios {
+  with_server(() => {
+    var rng = random.new(seed)
+    (tutor, ann) = (log_in("head"), sign_up("ann"))
+    _ = tutor.put("/suffix-rules/drop_e", `{"suffixes":["-ing"]}`)
+    list_words(tutor, "shape=SH.EY.P shaping=SH.EY.P.IH.NG apple=AE.P.AH.L")
+    some_patterns = "a=AE,EY a_e=EY e=,IY l=L le=AH.L p=P s=S sh=SH -ing=IH.NG".words()
+      .filter(_ => rng.below(4) > 0)
+    set_patterns(tutor, some_patterns.join(" "))
+
+    reply = check(ann, "shape shaping apple")
+    for at in 0..reply.int_at("to_teach.size") {
+      saved = put_lesson(tutor, "new", 1, [reply.json_at("to_teach.{at}.skill")])
+      expect saved.status()
+        == if reply.json_at("to_teach.{at}.in_course") == "true" { 200 } else { 400 }
+    }
   })
 }
