@@ -103,9 +103,13 @@ A suffix is drafted with each of its sounds, unless it has a setting. The sample
 |-|-|
 | `share` | How many words are `readable`, `needs_teaching` and `unknown`, and the readable `percent`, rounded down. That's null if there are no words. |
 | `next_lesson` | The lesson that `unlocks` the most words, and those `words`. It's null if no single lesson unlocks any. |
-| `to_teach` | Each untaught pattern or rule, how many `words` need it, and the first `lesson` that teaches it, or null. |
+| `to_teach` | Each untaught pattern or rule, how many `words` need it, the first `lesson` that teaches it, or null, and whether it's `in_course`. |
 | `words` | Each different word's `spelling`, `count`, `verdict` and `needs`. |
 | `pieces` | The passage, cut up. Each piece has its `text` and a `mark`: `taught`, `taught_whole`, `needs_teaching`, `unknown` or `between_words`. Where they apply, it has its `word` (a place in `words`), `sounds` and `needs`. |
+
+**An entry of `to_teach` whose `in_course` is false is a guess.** The course has no pattern for those letters
+and sounds, so the server has paired up what was left over, as with p saying AH in "apple". Don't teach it.
+A tutor should add the real pattern, such as le for AH L. `in_course` is always true for a suffix rule.
 
 A word that's hyphenated at the end of a line is one word, and the break stays in the piece of the
 letter before it. The text can't say whether that hyphen was the printer's or the author's, so the two
@@ -176,8 +180,8 @@ words and splits, these are proved for every passage and course:
   unlocks as many, and one is suggested if any unlocks a word. Its `words` are exactly those that it
   would make readable. Once it's recorded, with the course unchanged, those words are readable, and so is
   each that was readable before.
-- `to_teach` has just what the words need, most needed first. Each comes once, with its count and
-  first lesson.
+- `to_teach` has just what the words need, most needed first. Each comes once, with its count, its
+  first lesson, and whether the course has that pattern with those sounds.
 - Drafting gives as `unknown` just the words that any student's check calls unknown, with the same
   counts, most frequent first. Each entry in `ready` is an unlisted word with the sounds of its only draft.
 

@@ -1,5 +1,6 @@
 // Says what to teach next.
 import json { Json }
+import ./course { Course }
 import ./lessons { Lesson, Skill }
 import ./verdict { JudgedWord, SplitWord }
 
@@ -124,15 +125,25 @@ pub proof fn the_listed_words_are_the_new_ones(
 }
 
 // A pattern or a rule that the passage needs. `words` is how many of its words do, counting
-// repeats, and `lesson` is the first that teaches it, if any does.
-pub data ToTeach { skill: Skill, words: Int, lesson: Text? }
+// repeats, and `lesson` is the first that teaches it, if any does. A pattern that isn't
+// `in_course` is the splitter's guess.
+pub data ToTeach { skill: Skill, words: Int, lesson: Text?, in_course: Bool }
 pub ToTeach is Json { writes_null = true }
 
 // Those that the most words need come first.
-pub fn to_teach(sequence: [(Text, Lesson)], words: [JudgedWord]) -> List<ToTeach> {
+pub fn to_teach(course: Course, sequence: [(Text, Lesson)], words: [JudgedWord]) -> List<ToTeach> {
   claim every entry in result {
     entry.words == demand(entry.skill, words)
       and entry.lesson == first_to_teach(entry.skill, sequence)
+  }
+
+  claim every entry in result {
+    match entry.skill {
+      :pattern(pattern) => entry.in_course
+        == (course.patterns.row(pattern.letters) is some(row) and row.sounds.has(pattern.sounds))
+      :suffix_rule(_) => entry.in_course
+      :whole_word(_) => true  // No word needs one.
+    }
   }
 
   claim every skill: Skill {
@@ -147,7 +158,13 @@ pub fn to_teach(sequence: [(Text, Lesson)], words: [JudgedWord]) -> List<ToTeach
 
   needed = count_needs(words)
   first = first_lessons(sequence, needed)
-  entries = needed.map((skill, count) => ToTeach { skill, words: count, lesson: first.get(skill) })
+  entries = needed.map((skill, count) => ToTeach {
+    skill,
+    words: count,
+    lesson: first.get(skill),
+    in_course: course.has_skill(skill),
+  })
+
   entries.sorted_by(entry => -entry.words)
 }
 

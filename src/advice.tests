@@ -40,9 +40,9 @@ test next_for {
 
 test "what's needed most comes first, with the first lesson that teaches it" {
   expect assess("ship it it", "c=K, i=IH, i=IH p=P").to_teach == [
-    ToTeach { skill: :pattern(samples.pattern("i=IH")), words: 3, lesson: "1" },
-    ToTeach { skill: :pattern(samples.pattern("sh=SH")), words: 1, lesson: none },
-    ToTeach { skill: :pattern(samples.pattern("p=P")), words: 1, lesson: "2" },
+    ToTeach { skill: :pattern(samples.pattern("i=IH")), words: 3, lesson: "1", in_course: true },
+    ToTeach { skill: :pattern(samples.pattern("sh=SH")), words: 1, lesson: none, in_course: true },
+    ToTeach { skill: :pattern(samples.pattern("p=P")), words: 1, lesson: "2", in_course: true },
   ]
 }
 

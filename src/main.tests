@@ -310,7 +310,8 @@ test "a word becomes readable when its last pattern is taught, and only for that
 
     expect first.json_at("next_lesson")
       == `{"id":"sh","title":"On sh","unlocks":1,"words":["ship"]}`
-    expect first.json_at("to_teach") == `[{"skill":` + sh + `,"words":1,"lesson":"sh"}]`
+    expect first.json_at("to_teach")
+      == `[{"skill":` + sh + `,"words":1,"lesson":"sh","in_course":true}]`
 
     // Adding sh to a lesson that Ann has had doesn't teach it to her.
     _ = put_lesson(tutor, "ip", 1, [i_and_p, sh])
@@ -934,7 +935,8 @@ test "a renamed lesson has its new id in the course, the records and the reports
     expect for_ann.text_at("next_lesson.id") == "two-letters"
     expect for_ann.json_at("next_lesson.words") == `["duck","ship"]`
     for skill in [ck, sh] {
-      expect for_ann.json_at("to_teach").contains(skill + `,"words":1,"lesson":"two-letters"}`)
+      expect for_ann.json_at("to_teach")
+        .contains(skill + `,"words":1,"lesson":"two-letters","in_course":true}`)
     }
 
     expect tutor.put("/students/{ann_id}/lessons/digraphs", "").status() == 404

@@ -28,7 +28,7 @@ pub fn assess(course: Course, known: Set<Skill>, passage: Str) -> Report {
   claim is_marked(result, writing.segments(passage), course, known)
   claim result.share == share_of(result.words)
   claim result.next_lesson == advice.next_lesson(course.sequence(), result.words)
-  claim result.to_teach == advice.to_teach(course.sequence(), result.words)
+  claim result.to_teach == advice.to_teach(course, course.sequence(), result.words)
 
   // The harm: a student is told that they can read it all, and then meets a word that they can't.
   claim if result.share.percent == 100 {
@@ -50,7 +50,7 @@ pub fn assess(course: Course, known: Set<Skill>, passage: Str) -> Report {
   Report {
     share: share_of(words),
     next_lesson: advice.next_lesson(sequence, words),
-    to_teach: advice.to_teach(sequence, words),
+    to_teach: advice.to_teach(course, sequence, words),
     words,
     pieces: join(groups),
   }
