@@ -130,6 +130,13 @@ it has es as Z. `GET /words/:word` shows the split, and a word that's split wron
 Nothing is built on a word that's a listed word and -s, so "teasing" is "tease" and -ing, and never "teas"
 and -ing. For "newsy" to come from "news", list "news" with `may_have_suffix` set to false.
 
+## Known limits
+
+- A word that's broken across pages is two words, and "US" is read as "us".
+- A silent letter counts wherever it stands, so wr is a safer pattern than a silent w.
+- A suffix is found only if its base is listed.
+- Two members' names can look alike, and a deleted lesson can't be recorded for a new account.
+
 ## Routes
 
 Bodies are JSON, and callers send the token from `/join` or `/login` as a bearer token. Anyone may
