@@ -57,7 +57,7 @@ fn main() {
   // Check the settings first, since opening the data may upgrade it, and that can't be undone.
   http_config.validate(host)
   with saved_state.Store = database.open(), slots.Slots = slots.SlotTable.new() {
-    role = accounts.new_head_tutor_role()
+    role = accounts.role_for_head_tutor(settings.text("HEAD_TUTOR") else "")
     members.add_admin_from_env("HEAD_TUTOR", "HEAD_TUTOR_PASSWORD", database, role)
     cores.each(config.core_count(port), _ => {
       http.serve(

@@ -1359,3 +1359,18 @@ test "an entry of to_teach is in the course just if a lesson could teach it" (se
     }
   })
 }
+
+fn restart_warns(name: Str) -> Bool {
+  since = scenarios.checkpoint()
+  restart_with_head(name)
+  since.was_logged("no working admin")
+}
+
+test "a restart warns about HEAD_TUTOR only if they're no longer a head tutor" with scenarios {
+  with_server(() => {
+    (_, head_path) = log_in_with_path("head")
+    for name in ["head", "second", "second", "HEAD"] { expect not restart_warns(name) }
+    expect log_in("second").delete(head_path).status() == 204
+    expect restart_warns("head")
+  })
+}

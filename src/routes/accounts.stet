@@ -38,8 +38,11 @@ fn leave(caller: SignedIn<Text>, request: Request) -> Response {
   members.delete_account(request, caller, password, database, password_grace: 600s)
 }
 
-// Returns a role above every member's, so that a new head tutor can dismiss any earlier one.
-pub fn new_head_tutor_role() -> Int {
+// A new head tutor gets a role above every member's, so that they can dismiss any earlier one.
+pub fn role_for_head_tutor(name: Str) -> Int {
+  // A member isn't added again, but the library warns if they have less than this role.
+  if database.members().by_name(name) is not none { return head_tutor_role }
+
   var role = head_tutor_role, from = ""
   loop {
     page = database.members().list(from, 1_000)
