@@ -1374,3 +1374,24 @@ test "a restart warns about HEAD_TUTOR only if they're no longer a head tutor" w
     expect restart_warns("head")
   })
 }
+
+test "a request that's still arriving when its head tutor is dismissed shows no record"
+    with scenarios {
+  with_server(() => {
+    ((head, head_path), (_, id)) = (log_in_with_path("head"), enroll("ann"))
+    restart_with_head("second")
+    second = log_in("second")
+
+    (method, path) = each([("POST", "/students/{id}/check"), ("GET", "/students/{id}/lessons")])
+    statuses = tasks.map_index(2, i => {
+      if i == 0 {
+        return head.with_slow_body(1s).call(method, path, `{"passage":"ship"}`).status()
+      }
+
+      wait(500ms)
+      second.delete(head_path).status()
+    })
+
+    expect statuses == [404, 204]
+  })
+}
