@@ -193,7 +193,8 @@ words and splits, these are proved for every passage and course:
   counts, most frequent first. Each entry in `ready` is an unlisted word with the sounds of its only draft.
 
 Proved about the stored data. These trust sign-in and the store's library. That only a head tutor
-appoints and dismisses tutors, and which head tutors can dismiss which, are only tested.
+appoints and dismisses tutors, which head tutors can dismiss which, and that a dismissal also refuses a
+request that's under way, are only tested.
 
 - A check is of the passage that was sent, against exactly what the named student's record holds. That
   it's given the store's latest course and records is only tested.

@@ -1,6 +1,7 @@
 // Who may see what a student has been taught. Handlers look inside those rows only through here.
 import error
 import server/http { SignedIn }
+import server/members { Members }
 import server/private_rows { Private, Reader }
 import ./lessons { LessonId, Skill, TaughtLesson }
 import ./report
@@ -32,6 +33,12 @@ pub fn id_for(caller_id: Str, named: Str) -> Text {
 }
 
 pub fn Student.id(self) -> Str { @reader.owner }
+
+// The caller's role was read as their request began, and they may have been dismissed since.
+pub fn Student.check_still_open(self, caller: SignedIn<Text>, now: Members) {
+  is_tutor = now.get(caller.id) is some(member) and member.role >= tutor_role
+  if @id() != caller.id and not is_tutor { fail error.not_found() }
+}
 
 // What this student's record holds for that lesson. It depends on nobody else's rows.
 spec fn Student.recorded(self, state: State, lesson: Text) -> TaughtLesson? {

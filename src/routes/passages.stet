@@ -51,10 +51,13 @@ fn check_passage(
 
   allowed = access.student_for(caller, student)
   _ = error.found(database.members().get(allowed.id()))
-  in_turn(
+  checked = in_turn(
     submitted.passage,
     () => database.read(request, state => report_for(allowed, state, submitted.passage)),
   )
+
+  allowed.check_still_open(caller, database.members())
+  checked
 }
 
 // The JSON is written inside the read, which shares the core, since it can outlast the CPU limit.

@@ -44,10 +44,13 @@ fn list_taught(caller: SignedIn<Text>, request: Request, student: Str) -> Record
 
   allowed = access.student_for(caller, student)
   _ = error.found(database.members().get(allowed.id()))
-  database.read(request, state => {
+  found = database.read(request, state => {
     items = allowed.lessons_taught(state).map(((id, lesson)) => view(id, lesson))
     Record { items: items.sorted_by(item => item.at) }
   })
+
+  allowed.check_still_open(caller, database.members())
+  found
 }
 
 // Records that the student has had the lesson as it now stands, as well as any earlier version.
