@@ -93,7 +93,8 @@ A suffix is drafted with each of its sounds, unless it has a setting. The sample
 - **A rename rewrites every student's copy of the lesson in one save,** and other writes wait for it. For
   4,000 students that takes about 0.1 s with a lesson of nine patterns, and 0.7 s with one of 200. It's
   refused, and changes nothing, if it needs over 2 s of CPU time, 256 MiB of memory, or the 64 MiB that the
-  store saves at once. The largest possible lesson reaches that last at a little over 1,000 students.
+  store saves at once. The largest possible lesson reaches that last at a little over 1,000 students, and
+  the largest copies that recording again can build up reach it at about 400.
 - **A server from before suffix settings** keeps its data, and starts with none. Back the data up first if
   you may go back, since the older build refuses data that has them.
 
@@ -244,4 +245,5 @@ Only tested:
 - That a rename is saved whole or not at all, despite crashes, disk faults and other tutors' requests.
 - The largest sizes, and that a student is still served during a flood of long checks. With a full
   course, 20,000 different words take about a second and a half. Drafting as many takes about three seconds
-  with the longest sounds, when the answer is 140 MB and the server needs about 500 MB.
+  with the longest sounds, when the answer is 140 MB and the server needs about 500 MB. The largest
+  record, of 170 MB, is read and checked by slow/largest_record.py, which is run by hand.

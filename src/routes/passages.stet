@@ -14,7 +14,11 @@ pub fn add_routes(edit router: http.Router<Text>) {
   // JSON's escapes can make a passage six times as long. With a `time_limit`, the CPU limit is on
   // each turn that a check takes, and not on its total, so long checks can share a core.
   router.with(http.Options { max_body: 640_000, slow: :finish, time_limit: 30s }, group => {
-    group.read("POST /students/:student/check", check_passage)
+    // A check copies the student's record, which can be 170 MB with the longest sounds.
+    group.with(
+      http.Options { memory: 1 << 30 },
+      large => large.read("POST /students/:student/check", check_passage),
+    )
 
     // If tutors have listed the longest sounds, 20,000 words can have 140 MB of drafts. Copying
     // those out of the read is a single turn, which can pass the usual CPU limit on a busy machine.

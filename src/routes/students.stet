@@ -11,10 +11,15 @@ import ./paging { Listed, Wanted }
 
 pub fn add_routes(edit router: http.Router<Text>) {
   router.read("GET /members", list_members)
-  router.read("GET /students/:student/lessons", list_taught)
   router.write("PUT /students/:student/lessons/:lesson", record)
   router.write("DELETE /students/:student/lessons/:lesson", take_back)
   members.on_removed(edit router, database, State.remove_member)
+
+  // With the longest sounds, a full record is 170 MB.
+  router.with(
+    http.Options { memory: 1 << 30, cpu: 2s },
+    group => group.read("GET /students/:student/lessons", list_taught),
+  )
 }
 
 data MemberView is Json { id: Text, name: Text, is_tutor: Bool }
