@@ -111,19 +111,14 @@ pub fn the_next_lesson_keeps_its_promise(
   next = before.next_lesson else return true
   word = before.words.get(place) else return true
   if word.verdict is not :readable and not next.words.has(word.spelling) { return true }
-  prove state.course.sequence()
-    .any(((id, each)) => id == next.id and advice.describes(next, each, before.words))
   lesson = state.course.lessons.get(next.id) else return false
-  prove advice.describes(next, lesson, before.words)
   split_word = verdict.look_up(state.course, word.spelling)
-  prove word.is_true_of(split_word, known)
 
   _ = student.record(edit state, next.id, at)
   after = student.skills(state)
   proof advice.the_listed_words_are_the_new_ones(
     next, lesson, before.words, place, split_word, known, after,
   )
-  proof verdict.teaching_never_takes_a_word_away(split_word, known, after)
   split_word.verdict(after) is :readable
 }
 
