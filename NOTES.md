@@ -104,7 +104,8 @@
 - The limits are 100,000 bytes in a passage; 250,000 words, 5,000 to a batch, each of up to 48
   letters and 4 pronunciations of 48 sounds; 5,000 groups of up to 8 letters, each with 16
   alternatives; 100 keys in a setting's `after`; 500 lessons of 200 items; and 1,000 lessons in a record,
-  of 200 items each. A body may be 1 MB for words, 512,000 bytes for a setting, and 64 KiB for the rest of the course.
+  of 200 items each. A body may be 1 MB for words, 512,000 bytes for a setting, and 64 KiB for the rest
+  of the course.
 - Checks and drafts share one queue, and take turns once 450,000 bytes of passages are being read, or
   200,000 for one member. One that has waited 20 seconds gets 429 `busy`. A member's 17th request at once
   gets 429 too.
