@@ -1,12 +1,5 @@
 # Notes
 
-## Open questions about the spec
-
-- **Is a deleted lesson's id "in use" while a student's record still has it?** Here, yes, so renaming a
-  lesson to it gets 409 until a tutor has taken it back from those students. Otherwise they'd seem to have
-  had the renamed lesson, and one who had both would lose one. So a rename can't undo an earlier "save
-  again and delete". The alternative is to allow it, and refuse only if some student has both.
-
 ## Rules that must always hold
 
 1. I'm never told that I can read a word unless I was taught it whole, or was taught every pattern
