@@ -4,21 +4,15 @@ import random
 import tasks
 import server/access_test { Customer }
 import server/request_search
-import server/scenarios { Reply, TestClient, anonymous, as_user, day, kill, start, wait }
+import server/scenarios { Reply, anonymous, day, kill, start, wait }
 import server/two_worlds
 import ./samples
+import ./scenes/helpers {
+  Member, appoint, dismiss, enroll_with, log_in, record, sign_up, take_back, teach,
+}
 
 fn with_server(scene: fn()) {
   scenarios.run(main, settings: ["HEAD_TUTOR=head", "HEAD_TUTOR_PASSWORD=head password"], scene)
-}
-
-fn sign_up(name: Str) -> TestClient {
-  as_user(name).with_login(anonymous().post("/join", "name={name}&password={name}+password", :form))
-}
-
-fn log_in(name: Str) -> TestClient {
-  as_user(name)
-    .with_login(anonymous().post("/login", "name={name}&password={name}+password", :form))
 }
 
 const ship = `{"words":[{"spelling":"Ship","sounds":["SH IH P"]}]}`
@@ -59,7 +53,7 @@ test "an old session needs the password to delete the account" with scenarios {
     ann = sign_up("ann")
     wait(day)
     expect ann.delete("/me").status() == 403
-    expect ann.call("DELETE", "/me", `{"password":"ann password"}`).status() == 204
+    expect ann.client.call("DELETE", "/me", `{"password":"ann password"}`).status() == 204
   })
 }
 
@@ -142,7 +136,7 @@ test "a suffix rule is used for the suffixes that a tutor gives it" with scenari
 }
 
 // Saves a lesson that teaches these skills, which are written in JSON.
-fn put_lesson(tutor: TestClient, id: Str, position: Int, skills: [Str]) -> Reply {
+fn put_lesson(tutor: Member, id: Str, position: Int, skills: [Str]) -> Reply {
   tutor.put(
     "/lessons/{id}",
     "\{\"title\":\"On {id}\",\"position\":{position},\"teaches\":[{skills.join(",")}]}",
@@ -201,75 +195,67 @@ test "when one tutor deletes a word as another puts it in a lesson, only one suc
   })
 }
 
-// Returns a new student, and their id.
-fn enroll(name: Str) -> (TestClient, Text) {
-  joined = anonymous().post("/join", "name={name}&password={name}+password", :form)
-  (as_user(name).with_login(joined), joined.text_at("id"))
-}
-
 const drop_e = `{"suffix_rule":"drop_e"}`
 const y_to_i = `{"suffix_rule":"y_to_i"}`
 
 test "a student's record has each lesson as it was taught" with scenarios {
   with_server(() => {
-    (tutor, (ann, id)) = (log_in("head"), enroll("ann"))
+    (tutor, ann) = (log_in("head"), sign_up("ann"))
     _ = put_lesson(tutor, "e", 1, [drop_e])
-    expect tutor.put("/students/{id}/lessons/other", "").status() == 404
+    expect record(tutor, ann, "other").status() == 404
     expect tutor.put("/students/nobody/lessons/e", "").status() == 404
-    expect tutor.put("/students/{id}/lessons/e", "").status() == 200
+    expect record(tutor, ann, "e").status() == 200
 
     _ = put_lesson(tutor, "e", 1, [drop_e, y_to_i])
     expect ann.get("/students/me/lessons").json_at("items.0.taught") == "[{drop_e}]"
-    _ = tutor.put("/students/{id}/lessons/e", "")
+    teach(tutor, ann, "e")
     _ = tutor.delete("/lessons/e")
     expect ann.get("/students/me/lessons").json_at("items.0.taught") == "[{drop_e},{y_to_i}]"
 
-    expect tutor.delete("/students/{id}/lessons/e").status() == 204
-    expect tutor.delete("/students/{id}/lessons/e").status() == 404
+    expect take_back(tutor, ann, "e").status() == 204
+    expect take_back(tutor, ann, "e").status() == 404
     expect ann.get("/students/me/lessons").int_at("items.size") == 0
   })
 }
 
 test "a record is in the order that the lessons were taught" with scenarios {
   with_server(() => {
-    (tutor, (ann, id)) = (log_in("head"), enroll("ann"))
+    (tutor, ann) = (log_in("head"), sign_up("ann"))
     for lesson in ["b", "c", "a"] {
       _ = put_lesson(tutor, lesson, 1, [drop_e])
-      _ = tutor.put("/students/{id}/lessons/{lesson}", "")
+      teach(tutor, ann, lesson)
       wait(1m)
     }
 
-    record = ann.get("/students/me/lessons")
-    expect List.filled_by(3, i => record.text_at("items.{i}.id")) == ["b", "c", "a"]
+    expect ids_in(ann.get("/students/me/lessons")) == ["b", "c", "a"]
   })
 }
 
 test "a record is seen by its student and by whoever is a tutor now" with scenarios {
   with_server(() => {
-    (head, (ann, ann_id), (bo, bo_id)) = (log_in("head"), enroll("ann"), enroll("bo"))
-    record = "/students/{ann_id}/lessons"
+    (head, ann, bo) = (log_in("head"), sign_up("ann"), sign_up("bo"))
+    path = "/students/{ann.id}/lessons"
     _ = put_lesson(head, "e", 1, [drop_e])
-    expect ann.get(record).status() == 200 and bo.get(record).status() == 404
-    expect ann.put("{record}/e", "").status() == 403 and bo.get("/members").status() == 403
+    expect ann.get(path).status() == 200 and bo.get(path).status() == 404
+    expect record(ann, ann, "e").status() == 403 and bo.get("/members").status() == 403
 
-    expect bo.put("/tutors/{bo_id}", "").status() == 403
-    expect head.put("/tutors/{bo_id}", "").status() == 204
-    expect bo.put("{record}/e", "").status() == 200 and bo.get(record).int_at("items.size") == 1
-    expect bo.get("/members").contains(ann_id)
-    expect bo.put("/tutors/{ann_id}", "").status() == 403
-    expect bo.delete("/tutors/{ann_id}").status() == 403
+    expect appoint(bo, bo).status() == 403
+    expect appoint(head, bo).status() == 204
+    expect record(bo, ann, "e").status() == 200 and bo.get(path).int_at("items.size") == 1
+    expect bo.get("/members").contains(ann.id)
+    expect appoint(bo, ann).status() == 403
+    expect dismiss(bo, ann).status() == 403
 
-    expect head.delete("/tutors/{bo_id}").status() == 204
-    expect bo.get(record).status() == 404
+    expect dismiss(head, bo).status() == 204
+    expect bo.get(path).status() == 404
   })
 }
 
 test "whatever fails, a lesson that was recorded is kept" with scenarios {
   with_server(() => {
-    (tutor, (ann, id)) = (log_in("head"), enroll("ann"))
+    (tutor, ann) = (log_in("head"), sign_up("ann"))
     for i in 0..3 { _ = put_lesson(tutor, "lesson-{i}", i, [drop_e]) }
-    replies =
-      simulate(() => tasks.map_index(3, i => tutor.put("/students/{id}/lessons/lesson-{i}", "")))
+    replies = simulate(() => tasks.map_index(3, i => record(tutor, ann, "lesson-{i}")))
 
     saved = ann.get("/students/me/lessons")
     for i, reply in replies {
@@ -278,14 +264,14 @@ test "whatever fails, a lesson that was recorded is kept" with scenarios {
   })
 }
 
-fn check(client: TestClient, passage: Str, student: Str = "me") -> Reply {
-  client.post("/students/{student}/check", json.object().put("passage", passage).finish())
+fn check(caller: Member, passage: Str, student: Str = "me") -> Reply {
+  caller.post("/students/{student}/check", json.object().put("passage", passage).finish())
 }
 
 const i_and_p = `{"pattern":{"letters":"i","sounds":"IH"}},{"pattern":{"letters":"p","sounds":"P"}}`
 
 // Lists "ship", with a lesson on its i and p, and another on its sh.
-fn add_ship_course(tutor: TestClient) {
+fn add_ship_course(tutor: Member) {
   _ = tutor.post("/words", ship)
   patterns = `[{"letters":"sh","sounds":["SH"]},{"letters":"i","sounds":["IH"]},{"letters":"p","sounds":["P"]}]`
   _ = tutor.post("/patterns", `{"patterns":` + patterns + "}")
@@ -296,9 +282,9 @@ fn add_ship_course(tutor: TestClient) {
 test "a word becomes readable when its last pattern is taught, and only for that student"
     with scenarios {
   with_server(() => {
-    (tutor, (ann, id), bo) = (log_in("head"), enroll("ann"), sign_up("bo"))
+    (tutor, ann, bo) = (log_in("head"), sign_up("ann"), sign_up("bo"))
     add_ship_course(tutor)
-    _ = tutor.put("/students/{id}/lessons/ip", "")
+    teach(tutor, ann, "ip")
 
     first = check(ann, "Ship ahoy!")
     expect first.json_at("share")
@@ -317,22 +303,24 @@ test "a word becomes readable when its last pattern is taught, and only for that
     _ = put_lesson(tutor, "ip", 1, [i_and_p, sh])
     expect check(ann, "Ship ahoy!").int_at("share.percent") == 0
 
-    _ = tutor.put("/students/{id}/lessons/sh", "")
+    teach(tutor, ann, "sh")
     expect check(ann, "Ship ahoy!").json_at("next_lesson") == "null"
     expect check(ann, "Ship ahoy!").int_at("share.percent") == 50
-    expect check(tutor, "Ship ahoy!", id).int_at("share.percent") == 50
+    expect check(tutor, "Ship ahoy!", ann.id).int_at("share.percent") == 50
     expect check(bo, "Ship ahoy!").int_at("share.percent") == 0
-    expect check(bo, "Ship ahoy!", id).status() == 404
+    expect check(bo, "Ship ahoy!", ann.id).status() == 404
     expect check(tutor, "Ship ahoy!", "nobody").status() == 404
   })
 }
 
 test "a token that has logged out no longer opens the record" with scenarios {
   with_server(() => {
-    (ann, id) = enroll("ann")
-    expect ann.get("/students/{id}/lessons").status() == 200 and check(ann, "", id).status() == 200
+    ann = sign_up("ann")
+    expect ann.get("/students/{ann.id}/lessons").status() == 200
+      and check(ann, "", ann.id).status() == 200
     _ = ann.post("/logout", "")
-    expect ann.get("/students/{id}/lessons").status() == 401 and check(ann, "", id).status() == 401
+    expect ann.get("/students/{ann.id}/lessons").status() == 401
+      and check(ann, "", ann.id).status() == 401
   })
 }
 
@@ -354,7 +342,7 @@ test "what each student can read follows a plain copy of their record" (actions:
     with scenarios {
   with_server(() => {
     tutor = log_in("head")
-    students = Pupil.all.map(pupil => enroll(pupil.name))
+    students = Pupil.all.map(pupil => sign_up(pupil.name))
     for word in HeartWord.all {
       _ = tutor.post("/words", `{"words":[{"spelling":"` + word.name + `","sounds":["X"]}]}`)
     }
@@ -391,7 +379,7 @@ test "what each student can read follows a plain copy of their record" (actions:
           }
         }
         :record(pupil, topic) => {
-          reply = tutor.put("/students/{students[Int(pupil)].1}/lessons/{topic.name}", "")
+          reply = record(tutor, students[Int(pupil)], topic.name)
           expect reply.status() == if lessons.has(topic) { 200 } else { 404 }
           if lessons.get(topic) is some(words) {
             records.get_or_insert((pupil, topic), []) += words
@@ -399,8 +387,7 @@ test "what each student can read follows a plain copy of their record" (actions:
         }
         :take_back(pupil, topic) => {
           status = if records.swap_remove((pupil, topic)) is none { 404 } else { 204 }
-          expect tutor.delete("/students/{students[Int(pupil)].1}/lessons/{topic.name}").status()
-            == status
+          expect take_back(tutor, students[Int(pupil)], topic.name).status() == status
         }
         :crash => {
           kill()
@@ -409,12 +396,12 @@ test "what each student can read follows a plain copy of their record" (actions:
       }
 
       for pupil in Pupil.all {
-        recorded = ids_in(students[Int(pupil)].0.get("/students/me/lessons"))
+        recorded = ids_in(students[Int(pupil)].get("/students/me/lessons"))
         for topic in Topic.all {
           expect recorded.has(topic.name) == records.has((pupil, topic))
         }
 
-        reply = check(students[Int(pupil)].0, "said the was")
+        reply = check(students[Int(pupil)], "said the was")
         for at, word in HeartWord.all {
           was_taught = records.any((key, words) => key.0 == pupil and words.has(word))
           expect reply.text_at("words.{at}.verdict")
@@ -441,18 +428,18 @@ test "the pieces that are sent join back into the passage" with scenarios {
 
 // Makes one student who has had a lesson. The next three tests find each route by themselves.
 fn set_up_student(name: Str) -> Customer {
-  (head, (student, id), spare) = (log_in("head"), enroll(name), log_in(name))
+  (head, student, spare) = (log_in("head"), sign_up(name), log_in(name))
   add_ship_course(head)
   _ = head.put("/suffix-rules/drop_e", `{"suffixes":["-ing"]}`)
   _ = head.post("/patterns", s_or_z)
   _ = head.put("/suffix-sounds/-s", s_setting)
-  _ = head.put("/students/{id}/lessons/ip", "")
-  _ = student.get("/students/{id}/lessons")
-  _ = check(student, "{name} has a ship", id)
+  teach(head, student, "ip")
+  _ = student.get("/students/{student.id}/lessons")
+  _ = check(student, "{name} has a ship", student.id)
   Customer {
-    people: [student],
-    leavers: [(spare, spare.new_request("POST", "/logout", ""))],
-    staff: [head],
+    people: [student.client],
+    leavers: [(spare.client, spare.client.new_request("POST", "/logout", ""))],
+    staff: [head.client],
     staff_only: [
       "/words/*", "/patterns/*", "/suffix-rules/*", "/lessons/*", "/members", "/tutors/*",
       "/students/:student/lessons/:lesson", "/suffix-sounds/*", "/drafts",
@@ -471,30 +458,26 @@ test "no sequence of requests breaks a rule" (seed: request_search.Seed) with sc
 
 test "no other student can tell that Ann has had a lesson" with scenarios {
   two_worlds.run(with_server, worlds => {
-    (tutor, (_, id), bo) = (log_in("head"), enroll("ann"), set_up_student("bo").people[0])
+    (tutor, ann, bo) = (log_in("head"), sign_up("ann"), set_up_student("bo").people[0])
     _ = worlds.secretly(
-      owner: tutor,
+      owner: tutor.client,
       outsiders: [bo, anonymous()],
-      () => tutor.put("/students/{id}/lessons/sh", ""),
+      () => record(tutor, ann, "sh"),
     )
   })
 }
 
 test "a lesson that's recorded as its student leaves isn't left behind" with scenarios {
   with_server(() => {
-    (tutor, (ann, id)) = (log_in("head"), enroll("ann"))
+    (tutor, ann) = (log_in("head"), sign_up("ann"))
     _ = put_lesson(tutor, "e", 1, [drop_e])
     statuses = simulate(only: [], () => tasks.map_index(2, i => {
-      if i == 0 {
-        ann.delete("/me").status()
-      } else {
-        tutor.put("/students/{id}/lessons/e", "").status()
-      }
+      if i == 0 { ann.delete("/me").status() } else { record(tutor, ann, "e").status() }
     }))
 
     expect statuses == [204, 200] or statuses == [204, 404]
     wait(1m)
-    expect tutor.delete("/students/{id}/lessons/e").status() == 404
+    expect take_back(tutor, ann, "e").status() == 404
   })
 }
 
@@ -502,7 +485,7 @@ const sample_patterns: Str = embed "../sample/patterns.json"
 const sample_words: Str = embed "../sample/words.json"
 const sample_lessons = embed "../sample/lessons/"
 
-fn add_sample_course(tutor: TestClient) {
+fn add_sample_course(tutor: Member) {
   expect tutor.post("/patterns", sample_patterns).status() == 200
   expect tutor.post("/words", sample_words).status() == 200
   for rule in ["double_consonant", "drop_e", "y_to_i"] {
@@ -516,7 +499,7 @@ fn add_sample_course(tutor: TestClient) {
 
 test "following the advice through the sample course makes a passage readable" with scenarios {
   with_server(() => {
-    (tutor, (ann, id)) = (log_in("head"), enroll("ann"))
+    (tutor, ann) = (log_in("head"), sign_up("ann"))
     add_sample_course(tutor)
 
     passage =
@@ -525,7 +508,7 @@ test "following the advice through the sample course makes a passage readable" w
     while reply.json_at("next_lesson") != "null" {
       promised = reply.int_at("share.readable") + reply.int_at("next_lesson.unlocks")
       taken.push(reply.text_at("next_lesson.id"))
-      _ = tutor.put("/students/{id}/lessons/{reply.text_at("next_lesson.id")}", "")
+      teach(tutor, ann, reply.text_at("next_lesson.id"))
       reply = check(ann, passage)
       expect reply.int_at("share.readable") == promised
     }
@@ -537,8 +520,8 @@ test "following the advice through the sample course makes a passage readable" w
 }
 
 // Returns a student of the sample course who can read "leg" and "end", but not "legend".
-fn set_up_legend() -> TestClient {
-  (tutor, (ann, id)) = (log_in("head"), enroll("ann"))
+fn set_up_legend() -> Member {
+  tutor = log_in("head")
   add_sample_course(tutor)
   patterns = `[{"letters":"g","sounds":["G","JH"]},{"letters":"e","sounds":["EH","IY","AH"]}]`
   expect tutor.post("/patterns", `{"patterns":` + patterns + "}").status() == 200
@@ -550,11 +533,7 @@ fn set_up_legend() -> TestClient {
     expect tutor.post("/words", `{"words":[` + word + "]}").status() == 200
   }
 
-  for lesson in ["first-sounds", "heart-words", "suffixes"] {
-    expect tutor.put("/students/{id}/lessons/{lesson}", "").status() == 200
-  }
-
-  ann
+  enroll_with(tutor, "ann", "first-sounds heart-words suffixes")
 }
 
 // Returns the pieces with bars between them, and brackets around those that need teaching.
@@ -646,7 +625,7 @@ const s_or_z = `{"patterns":[{"letters":"-s","sounds":["S","Z"]}]}`
 const s_setting = `{"after":{"P":"S","T":"S"},"otherwise":"Z"}`
 const sample_settings = embed "../sample/suffix-sounds/"
 
-fn add_sample_settings(tutor: TestClient) {
+fn add_sample_settings(tutor: Member) {
   for (file, body) in sample_settings {
     expect tutor.put("/suffix-sounds/-{file.trim_suffix(".json")}", body.utf8_lossy()).status()
       == 200
@@ -756,8 +735,8 @@ test "when one tutor deletes a suffix as another sets its sounds, only one succe
   })
 }
 
-fn draft(client: TestClient, passage: Str) -> Reply {
-  client.post("/drafts", json.object().put("passage", passage).finish())
+fn draft(caller: Member, passage: Str) -> Reply {
+  caller.post("/drafts", json.object().put("passage", passage).finish())
 }
 
 // Writes each unknown word with its count, and then its drafts as (sounds, base, suffix, rule).
@@ -809,11 +788,9 @@ test "only a tutor drafts, and with a check's limits" with scenarios {
 
 test "a drafted word stays unknown until a tutor lists it" with scenarios {
   with_server(() => {
-    (tutor, (ann, id)) = (log_in("head"), enroll("ann"))
+    tutor = log_in("head")
     add_sample_course(tutor)
-    for lesson in ["first-sounds", "heart-words", "digraphs", "suffixes"] {
-      _ = tutor.put("/students/{id}/lessons/{lesson}", "")
-    }
+    ann = enroll_with(tutor, "ann", "first-sounds heart-words digraphs suffixes")
 
     passage = "The ducks shopped. Zed fished and rained on Ducks."
     before = check(ann, passage)
@@ -870,28 +847,29 @@ test "drafts follow the suffix rules, and a word with several isn't ready" with 
   })
 }
 
-fn rename(client: TestClient, old_id: Str, new_id: Str) -> Reply {
-  client.post("/lessons/{old_id}/rename", json.object().put("id", new_id).finish())
+fn rename(caller: Member, old_id: Str, new_id: Str) -> Reply {
+  caller.post("/lessons/{old_id}/rename", json.object().put("id", new_id).finish())
 }
 
 fn ids_in(listed: Reply) -> List<Text> {
   List.filled_by(listed.int_at("items.size"), i => listed.text_at("items.{i}.id"))
 }
 
-data Class { tutor: TestClient, ann: TestClient, ann_id: Text, bob: TestClient, bob_id: Text }
+data Class { tutor: Member, ann: Member, bob: Member }
 
-// Ann has had three lessons of the sample course, and Bob has had those and digraphs.
+// Ann has had three lessons of the sample course, and Bob has had those and digraphs. The lessons
+// are a minute apart, so that a rename which changed their times would show.
 fn set_up_class() -> Class {
-  (tutor, (ann, ann_id), (bob, bob_id)) = (log_in("head"), enroll("ann"), enroll("bob"))
+  (tutor, ann, bob) = (log_in("head"), sign_up("ann"), sign_up("bob"))
   add_sample_course(tutor)
   for lesson in ["first-sounds", "heart-words", "suffixes"] {
-    for id in [ann_id, bob_id] { _ = tutor.put("/students/{id}/lessons/{lesson}", "") }
+    for student in [ann, bob] { teach(tutor, student, lesson) }
     wait(1m)
   }
 
-  _ = tutor.put("/students/{bob_id}/lessons/digraphs", "")
+  teach(tutor, bob, "digraphs")
   wait(1m)
-  Class { tutor, ann, ann_id, bob, bob_id }
+  Class { tutor, ann, bob }
 }
 
 fn Class.lessons_and_records(self) -> Text {
@@ -906,7 +884,7 @@ const duck_passage = "The duck was hopping on a ship, Zed."
 test "a renamed lesson has its new id in the course, the records and the reports" with scenarios {
   with_server(() => {
     class = set_up_class()
-    Class { tutor, ann, ann_id, bob, bob_id } = class
+    Class { tutor, ann, bob } = class
     before = class.lessons_and_records()
 
     renamed = rename(tutor, "digraphs", "two-letters")
@@ -939,11 +917,11 @@ test "a renamed lesson has its new id in the course, the records and the reports
         .contains(skill + `,"words":1,"lesson":"two-letters","in_course":true}`)
     }
 
-    expect tutor.put("/students/{ann_id}/lessons/digraphs", "").status() == 404
-    expect tutor.delete("/students/{bob_id}/lessons/digraphs").status() == 404
+    expect record(tutor, ann, "digraphs").status() == 404
+    expect take_back(tutor, bob, "digraphs").status() == 404
     expect rename(tutor, "digraphs", "pairs").status() == 404
 
-    expect tutor.delete("/students/{bob_id}/lessons/two-letters").status() == 204
+    expect take_back(tutor, bob, "two-letters").status() == 204
     expect words_and_percent(check(bob, duck_passage)) == (8, 50)
   })
 }
@@ -989,17 +967,16 @@ test "a deleted lesson's id is in use until no record has it" with scenarios {
     expect rename(class.tutor, lesson, "digraphs").status() == 409
     expect class.lessons_and_records() == before
 
-    _ = class.tutor.delete("/students/{class.bob_id}/lessons/digraphs")
+    _ = take_back(class.tutor, class.bob, "digraphs")
     expect rename(class.tutor, lesson, "digraphs").status() == 200
   })
 }
 
 // Returns a tutor, and two students who have had the only lesson, "e".
 fn set_up_one_lesson() -> Class {
-  (tutor, (ann, ann_id), (bob, bob_id)) = (log_in("head"), enroll("ann"), enroll("bob"))
+  tutor = log_in("head")
   _ = put_lesson(tutor, "e", 1, [drop_e])
-  for id in [ann_id, bob_id] { _ = tutor.put("/students/{id}/lessons/e", "") }
-  Class { tutor, ann, ann_id, bob, bob_id }
+  Class { tutor, ann: enroll_with(tutor, "ann", "e"), bob: enroll_with(tutor, "bob", "e") }
 }
 
 test "whatever fails, a rename happens everywhere or nowhere" with scenarios {
@@ -1029,14 +1006,10 @@ test "when two tutors rename a lesson at once, only one succeeds" with scenarios
 
 test "a lesson that's recorded as it's renamed isn't left under its old id" with scenarios {
   with_server(() => {
-    (tutor, (ann, id)) = (log_in("head"), enroll("ann"))
+    (tutor, ann) = (log_in("head"), sign_up("ann"))
     _ = put_lesson(tutor, "e", 1, [drop_e])
     statuses = simulate(only: [], () => tasks.map_index(2, i => {
-      if i == 0 {
-        rename(tutor, "e", "new").status()
-      } else {
-        tutor.put("/students/{id}/lessons/e", "").status()
-      }
+      if i == 0 { rename(tutor, "e", "new").status() } else { record(tutor, ann, "e").status() }
     }))
 
     recorded = ids_in(ann.get("/students/me/lessons"))
@@ -1046,7 +1019,7 @@ test "a lesson that's recorded as it's renamed isn't left under its old id" with
 }
 
 // Sends entries that are written as "r=R,ER x=K.S" to /words or /patterns.
-fn add_entries(tutor: TestClient, list: Str, field: Str, written: Str) {
+fn add_entries(tutor: Member, list: Str, field: Str, written: Str) {
   entries = written.words().map(entry => {
     parsed = samples.pattern(entry)
     choices = parsed.sounds.split(',').map(it => copy it)
@@ -1056,36 +1029,24 @@ fn add_entries(tutor: TestClient, list: Str, field: Str, written: Str) {
   expect tutor.post("/{list}", "\{\"{list}\":[{entries.join(",")}]}").status() == 200
 }
 
-fn list_words(tutor: TestClient, written: Str) { add_entries(tutor, "words", "spelling", written) }
+fn list_words(tutor: Member, written: Str) { add_entries(tutor, "words", "spelling", written) }
 
-fn set_patterns(tutor: TestClient, written: Str) {
-  add_entries(tutor, "patterns", "letters", written)
-}
+fn set_patterns(tutor: Member, written: Str) { add_entries(tutor, "patterns", "letters", written) }
 
 // Saves a lesson on skills that are written as `samples.skills` reads them.
-fn save_lesson(tutor: TestClient, id: Str, written: Str) {
+fn save_lesson(tutor: Member, id: Str, written: Str) {
   teaches = samples.skills(written).map(skill => json.encode(skill))
   expect put_lesson(tutor, id, 90, [teaches.join(",")]).status() == 200
 }
 
-// Returns a new student who has had these lessons, and their id.
-fn enroll_with(tutor: TestClient, name: Str, lessons: Str) -> (TestClient, Text) {
-  (student, id) = enroll(name)
-  for lesson in lessons.words() {
-    expect tutor.put("/students/{id}/lessons/{lesson}", "").status() == 200
-  }
-
-  (student, id)
-}
-
 // Returns the student's percent, and the passage with brackets around what needs teaching.
-fn marked(student: TestClient, passage: Str) -> (Int, Text) {
+fn marked(student: Member, passage: Str) -> (Int, Text) {
   reply = check(student, passage)
   (reply.int_at("share.percent"), pieces_in(reply).replace("|", ""))
 }
 
 // Returns the letters of the pattern that each part of the word belongs to.
-fn patterns_in(tutor: TestClient, word: Str) -> Text {
+fn patterns_in(tutor: Member, word: Str) -> Text {
   shown = tutor.get("/words/{word}")
   List
     .filled_by(shown.int_at("splits.0.size"), i => shown.text_at("splits.0.{i}.pattern.letters"))
@@ -1101,9 +1062,9 @@ test "paper has er, and no silent e, though r can say ER" with scenarios {
     save_lesson(tutor, "r", "r=ER")
     save_lesson(tutor, "er", "er=ER a=EY i=AY o=OW")
 
-    (ann, _) = enroll_with(tutor, "ann", "first-sounds silent-e r")
+    ann = enroll_with(tutor, "ann", "first-sounds silent-e r")
     expect marked(ann, "paper tiger over fire") == (25, "p[a]p[er] t[i]g[er] [o]v[er] fire")
-    (bob, _) = enroll_with(tutor, "bob", "first-sounds er")
+    bob = enroll_with(tutor, "bob", "first-sounds er")
     expect marked(bob, "paper tiger over fire") == (75, "paper tiger over f[i][r][e]")
 
     set_patterns(tutor, "n=N,AH.N l=L,AH.L en=AH.N el=AH.L le=AH.L se=Z")
@@ -1138,7 +1099,7 @@ test "teasing is built from tease, and never from teas" with scenarios {
       paint=P.EY.N.T painting=P.EY.N.T.IH.NG paintings=P.EY.N.T.IH.NG.Z
       """)
 
-    (ann, _) = enroll_with(tutor, "ann", "first-sounds suffixes vowel-teams")
+    ann = enroll_with(tutor, "ann", "first-sounds suffixes vowel-teams")
     expect marked(ann, "tease teasing please pleased")
       == (0, "tea[se] tea[s][ing] plea[se] plea[s][ed]")
     expect marked(ann, "teas paintings") == (100, "teas paintings")
@@ -1157,7 +1118,7 @@ test "recording an edited lesson again keeps what was taken out of it" with scen
   with_server(() => {
     tutor = log_in("head")
     add_sample_course(tutor)
-    (bob, id) = enroll_with(tutor, "bob", "first-sounds digraphs")
+    bob = enroll_with(tutor, "bob", "first-sounds digraphs")
     first_at = bob.get("/students/me/lessons").text_at("items.1.at")
     wait(1m)
 
@@ -1168,8 +1129,7 @@ test "recording an edited lesson again keeps what was taken out of it" with scen
     expect advised.int_at("share.percent") == 50 and advised.text_at("next_lesson.id") == "digraphs"
     expect advised.json_at("next_lesson.words") == `["whack"]`
 
-    path = "/students/{id}/lessons/digraphs"
-    recorded = tutor.put(path, "")
+    recorded = record(tutor, bob, "digraphs")
     expect marked(bob, "whack duck") == (100, "whack duck")
     expect recorded.int_at("taught.size") == 10 and recorded.json_at("taught.1") == ck
     expect recorded.text_at("title") == "On digraphs" and recorded.text_at("at") > first_at
@@ -1179,7 +1139,8 @@ test "recording an edited lesson again keeps what was taken out of it" with scen
     expect bob.get("/students/me/lessons").json_at("items.1") == recorded.body
     expect marked(bob, "whack duck") == (100, "whack duck")
 
-    expect tutor.delete(path).status() == 204 and tutor.put(path, "").status() == 200
+    expect take_back(tutor, bob, "digraphs").status() == 204
+      and record(tutor, bob, "digraphs").status() == 200
     expect marked(bob, "whack duck") == (0, "wha[ck] du[ck]")
   })
 }
@@ -1188,10 +1149,10 @@ test "recording a lesson with a deleted one's id keeps what that one taught" wit
   with_server(() => {
     tutor = log_in("head")
     add_sample_course(tutor)
-    (cy, id) = enroll_with(tutor, "cy", "first-sounds suffixes doubling")
+    cy = enroll_with(tutor, "cy", "first-sounds suffixes doubling")
     expect tutor.delete("/lessons/doubling").status() == 204
     save_lesson(tutor, "doubling", "c=S")
-    expect tutor.put("/students/{id}/lessons/doubling", "").status() == 200
+    expect record(tutor, cy, "doubling").status() == 200
     expect marked(cy, "hopping") == (100, "hopping")
   })
 }
@@ -1199,11 +1160,11 @@ test "recording a lesson with a deleted one's id keeps what that one taught" wit
 test "a lesson that's edited and recorded by two tutors at once keeps all that it had"
     with scenarios {
   with_server(() => {
-    Class { tutor, ann, ann_id, .. } = set_up_one_lesson()
+    Class { tutor, ann, .. } = set_up_one_lesson()
     added = [y_to_i, `{"suffix_rule":"double_consonant"}`]
     replies = simulate(only: [], () => tasks.map_index(2, i => {
       _ = put_lesson(tutor, "e", 1, [added[i]])
-      tutor.put("/students/{ann_id}/lessons/e", "").json_at("taught")
+      record(tutor, ann, "e").json_at("taught")
     }))
 
     kept = ann.get("/students/me/lessons").json_at("items.0.taught")
@@ -1214,19 +1175,17 @@ test "a lesson that's edited and recorded by two tutors at once keeps all that i
 
 test "a student's copy of a lesson can't grow past 200 items" with scenarios {
   with_server(() => {
-    (tutor, (cy, id)) = (log_in("head"), enroll("cy"))
+    (tutor, cy) = (log_in("head"), sign_up("cy"))
     spellings = List.filled_by(201, number => "w{number}")
     list_words(tutor, spellings.map(it => "{it}=W").join(" "))
     save_lesson(tutor, "long", spellings[..200].join(" "))
-    for _ in 0..2 {
-      expect tutor.put("/students/{id}/lessons/long", "").status() == 200
-    }
+    for _ in 0..2 { expect record(tutor, cy, "long").status() == 200 }
 
     before = cy.get("/students/me/lessons").body
 
     wait(1m)
     save_lesson(tutor, "long", spellings[1..].join(" "))
-    expect tutor.put("/students/{id}/lessons/long", "").status() == 409
+    expect record(tutor, cy, "long").status() == 409
     expect cy.get("/students/me/lessons").body == before
   })
 }
@@ -1235,29 +1194,22 @@ fn restart_with_head(name: Str) {
   start(["HEAD_TUTOR={name}", "HEAD_TUTOR_PASSWORD={name} password"])
 }
 
-// Returns a member who has logged in, and the path that appoints or dismisses them.
-fn log_in_with_path(name: Str) -> (TestClient, Text) {
-  reply = anonymous().post("/login", "name={name}&password={name}+password", :form)
-  (as_user(name).with_login(reply), "/tutors/{reply.text_at("id")}")
-}
-
 test "a head tutor can dismiss an earlier one, and never a later one" with scenarios {
   with_server(() => {
-    ((head, head_path), (_, ann_id)) = (log_in_with_path("head"), enroll("ann"))
+    (head, ann) = (log_in("head"), sign_up("ann"))
     for name in ["second", "third", "third"] { restart_with_head(name) }
-    (second, second_path) = log_in_with_path("second")
-    (third, third_path) = log_in_with_path("third")
+    (second, third) = (log_in("second"), log_in("third"))
 
-    for (earlier, later) in [(head, second_path), (second, third_path)] {
-      expect earlier.delete(later).status() == 403 and earlier.put(later, "").status() == 403
+    for (earlier, later) in [(head, second), (second, third)] {
+      expect dismiss(earlier, later).status() == 403 and appoint(earlier, later).status() == 403
     }
 
-    expect head.get("/students/{ann_id}/lessons").status() == 200
-    expect second.delete(head_path).status() == 204
-    expect third.delete(second_path).status() == 204
+    expect head.get("/students/{ann.id}/lessons").status() == 200
+    expect dismiss(second, head).status() == 204
+    expect dismiss(third, second).status() == 204
 
     if each(false, true) { restart_with_head("head") }
-    expect head.get("/students/{ann_id}/lessons").status() == 404
+    expect head.get("/students/{ann.id}/lessons").status() == 404
     expect head.get("/lessons").status() == 403
     expect head.get("/students/me/lessons").status() == 200
   })
@@ -1267,12 +1219,12 @@ type Head = head | second | third | fourth
 type Standing = head_tutor | tutor | member
 type Turn = restart_as(Head) | appoint(Head, Head) | dismiss(Head, Head) | leave(Head)
 type Turns = List<Turn> where it.size <= 10
-data Account { client: TestClient, path: Text, standing: Standing }
+data Account { member: Member, standing: Standing }
 
 test "whoever comes and goes, head tutors rank in the order that they were added" (turns: Turns)
     with scenarios {
   with_server(() => {
-    (_, ann_id) = enroll("ann")
+    ann = sign_up("ann")
     var added = List<Head>(), accounts = Map<Head, Account>()
     opening: List<Turn> = [:restart_as(:head), :restart_as(:second)]
     closing: List<Turn> = [:restart_as(:fourth)] + Head.all.map(each => Turn.dismiss(:fourth, each))
@@ -1282,8 +1234,7 @@ test "whoever comes and goes, head tutors rank in the order that they were added
           restart_with_head(name.name)
           if not added.has(name) {
             added.push(name)
-            (client, path) = log_in_with_path(name.name)
-            accounts[name] = Account { client, path, standing: :head_tutor }
+            accounts[name] = Account { member: log_in(name.name), standing: :head_tutor }
           }
         }
         :appoint(by, whom) | :dismiss(by, whom) => {
@@ -1291,11 +1242,12 @@ test "whoever comes and goes, head tutors rank in the order that they were added
           edit other = accounts.get(whom) else continue
           is_earlier = added.find(whom) is some(at) and added[at + 1..].has(by)
           may = caller.standing is :head_tutor and (other.standing is not :head_tutor or is_earlier)
-          reply = caller.client.call(
-            if turn is :appoint(_, _) { "PUT" } else { "DELETE" },
-            other.path,
-            "",
-          )
+          reply = if turn is :appoint(_, _) {
+            appoint(caller.member, other.member)
+          } else {
+            dismiss(caller.member, other.member)
+          }
+
           expect reply.status() == if may { 204 } else { 403 }
           if may {
             other.standing = if turn is :appoint(_, _) { :tutor } else { :member }
@@ -1303,15 +1255,15 @@ test "whoever comes and goes, head tutors rank in the order that they were added
         }
         :leave(name) => {
           account = accounts.swap_remove(name) else continue
-          expect account.client.delete("/me").status() == 204
+          expect account.member.delete("/me").status() == 204
         }
       }
 
       for _, account in accounts {
         statuses = [
-          account.client.get("/students/{ann_id}/lessons").status(),
-          check(account.client, "ship", ann_id).status(),
-          account.client.post("/words", ship).status(),
+          account.member.get("/students/{ann.id}/lessons").status(),
+          check(account.member, "ship", ann.id).status(),
+          account.member.post("/words", ship).status(),
         ]
         expect statuses
           == if account.standing is :member { [404, 404, 403] } else { [200, 200, 200] }
@@ -1325,7 +1277,7 @@ test "a pattern that the course lacks is marked as a guess" with scenarios {
     tutor = log_in("head")
     add_sample_course(tutor)
     list_words(tutor, "apple=AE.P.AH.L school=S.K.UW.L ice=AY.S")
-    (ann, _) = enroll_with(tutor, "ann", ids_in(tutor.get("/lessons")).join(" "))
+    ann = enroll_with(tutor, "ann", ids_in(tutor.get("/lessons")).join(" "))
     expect marked(ann, "apple school ice") == (0, "ap[p]l[e] sc[hoo]l i[c]e")
 
     entries = [("p=AH", false), ("e=", false), ("hoo=UW", false), ("c=S", true)].map(
@@ -1368,9 +1320,9 @@ fn restart_warns(name: Str) -> Bool {
 
 test "a restart warns about HEAD_TUTOR only if they're no longer a head tutor" with scenarios {
   with_server(() => {
-    (_, head_path) = log_in_with_path("head")
+    head = log_in("head")
     for name in ["head", "second", "second", "HEAD"] { expect not restart_warns(name) }
-    expect log_in("second").delete(head_path).status() == 204
+    expect dismiss(log_in("second"), head).status() == 204
     expect restart_warns("head")
   })
 }
@@ -1378,18 +1330,19 @@ test "a restart warns about HEAD_TUTOR only if they're no longer a head tutor" w
 test "a request that's still arriving when its head tutor is dismissed shows no record"
     with scenarios {
   with_server(() => {
-    ((head, head_path), (_, id)) = (log_in_with_path("head"), enroll("ann"))
+    (head, ann) = (log_in("head"), sign_up("ann"))
     restart_with_head("second")
     second = log_in("second")
 
-    (method, path) = each([("POST", "/students/{id}/check"), ("GET", "/students/{id}/lessons")])
+    (method, path) =
+      each([("POST", "/students/{ann.id}/check"), ("GET", "/students/{ann.id}/lessons")])
     statuses = tasks.map_index(2, i => {
       if i == 0 {
-        return head.with_slow_body(1s).call(method, path, `{"passage":"ship"}`).status()
+        return head.client.with_slow_body(1s).call(method, path, `{"passage":"ship"}`).status()
       }
 
       wait(500ms)
-      second.delete(head_path).status()
+      dismiss(second, head).status()
     })
 
     expect statuses == [404, 204]
