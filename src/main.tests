@@ -6,26 +6,27 @@ import server/access_test { Customer }
 import server/request_search
 import server/scenarios { Reply, anonymous, day, kill, start, wait }
 import server/two_worlds
-import ./samples
+import ./lessons as lesson_types { Skill }
+import ./patterns as pattern_types { Pattern }
+import ./samples { skills }
 import ./scenes/helpers {
-  Member, appoint, dismiss, enroll_with, log_in, record, sign_up, take_back, teach,
+  Member, appoint, dismiss, enroll_with, log_in, record, sign_up, take_back, teach, add_ship_course,
+  list_words, post_patterns, post_words, put_lesson, save_lesson, set_patterns,
 }
 
 fn with_server(scene: fn()) {
   scenarios.run(main, settings: ["HEAD_TUTOR=head", "HEAD_TUTOR_PASSWORD=head password"], scene)
 }
 
-const ship = `{"words":[{"spelling":"Ship","sounds":["SH IH P"]}]}`
-
 test "a tutor's words survive a crash, and a student can't add any" with scenarios {
   with_server(() => {
     tutor = log_in("head")
-    expect sign_up("ann").post("/words", ship).status() == 403
-    expect tutor.post("/words", ship).int_at("words_on_list") == 1
+    expect post_words(sign_up("ann"), "Ship=SH.IH.P").status() == 403
+    expect post_words(tutor, "Ship=SH.IH.P").int_at("words_on_list") == 1
 
     kill()
     start([])
-    expect tutor.post("/words", `{"words":[]}`).int_at("words_on_list") == 1
+    expect post_words(tutor, "").int_at("words_on_list") == 1
   })
 }
 
@@ -44,7 +45,7 @@ test "a batch with one bad word saves nothing" with scenarios {
       expect reply.status() == 400 and reply.text_at("field") == field
     }
 
-    expect tutor.post("/words", `{"words":[]}`).int_at("words_on_list") == 0
+    expect post_words(tutor, "").int_at("words_on_list") == 0
   })
 }
 
@@ -60,9 +61,9 @@ test "an old session needs the password to delete the account" with scenarios {
 test "words are listed in pages, replaced and deleted" with scenarios {
   with_server(() => {
     tutor = log_in("head")
-    _ = tutor.post("/words", ship)
-    _ = tutor.post("/words", `{"words":[{"spelling":"read","sounds":["R IY D"]}]}`)
-    _ = tutor.post("/words", `{"words":[{"spelling":"read","sounds":["R IY D","R EH D"]}]}`)
+    list_words(tutor, "Ship=SH.IH.P")
+    list_words(tutor, "read=R.IY.D")
+    list_words(tutor, "read=R.IY.D,R.EH.D")
 
     first = tutor.get("/words?limit=1")
     expect first.json_at("items.0.sounds") == `["R IY D","R EH D"]`
@@ -78,11 +79,8 @@ test "words are listed in pages, replaced and deleted" with scenarios {
 test "patterns are saved, listed and deleted" with scenarios {
   with_server(() => {
     tutor = log_in("head")
-    batch = `{"patterns":[{"letters":"C","sounds":["K","S"]},{"letters":"-ed","sounds":["T"]}]}`
-    expect tutor.post("/patterns", batch).int_at("saved") == 2
-    for bad in [`{"letters":"a_o","sounds":["EY"]}`, `{"letters":"-e","sounds":[""]}`] {
-      expect tutor.post("/patterns", `{"patterns":[` + bad + "]}").status() == 400
-    }
+    expect post_patterns(tutor, "C=K,S -ed=T").int_at("saved") == 2
+    for bad in ["a_o=EY", "-e="] { expect post_patterns(tutor, bad).status() == 400 }
 
     expect tutor.delete("/patterns/-ed").status() == 204
     expect tutor.delete("/patterns/-ed").status() == 404
@@ -93,11 +91,8 @@ test "patterns are saved, listed and deleted" with scenarios {
 test "a tutor sees how a word is split, and which pattern is missing" with scenarios {
   with_server(() => {
     tutor = log_in("head")
-    _ = tutor.post("/words", ship)
-    _ = tutor.post(
-      "/patterns",
-      `{"patterns":[{"letters":"i","sounds":["IH"]},{"letters":"p","sounds":["P"]}]}`,
-    )
+    list_words(tutor, "Ship=SH.IH.P")
+    set_patterns(tutor, "i=IH p=P")
 
     shown = tutor.get("/words/ship")
     expect shown.int_at("splits.0.size") == 3
@@ -111,14 +106,8 @@ test "a tutor sees how a word is split, and which pattern is missing" with scena
 test "a suffix rule is used for the suffixes that a tutor gives it" with scenarios {
   with_server(() => {
     tutor = log_in("head")
-    _ = tutor.post(
-      "/words",
-      `{"words":[{"spelling":"up","sounds":["AH P"]},{"spelling":"upped","sounds":["AH P T"]}]}`,
-    )
-    _ = tutor.post(
-      "/patterns",
-      `{"patterns":[{"letters":"u","sounds":["AH"]},{"letters":"-ed","sounds":["T"]}]}`,
-    )
+    list_words(tutor, "up=AH.P upped=AH.P.T")
+    set_patterns(tutor, "u=AH -ed=T")
     expect not tutor.get("/words/upped").contains("double_consonant")
 
     expect tutor.put("/suffix-rules/triple", `{"suffixes":["-ed"]}`).status() == 404
@@ -135,21 +124,11 @@ test "a suffix rule is used for the suffixes that a tutor gives it" with scenari
   })
 }
 
-// Saves a lesson that teaches these skills, which are written in JSON.
-fn put_lesson(tutor: Member, id: Str, position: Int, skills: [Str]) -> Reply {
-  tutor.put(
-    "/lessons/{id}",
-    "\{\"title\":\"On {id}\",\"position\":{position},\"teaches\":[{skills.join(",")}]}",
-  )
-}
-
-const sh = `{"pattern":{"letters":"sh","sounds":"SH"}}`
-
 test "lessons are listed in order, and can be moved and deleted" with scenarios {
   with_server(() => {
     tutor = log_in("head")
     for (id, position) in [("c", 10), ("b", 20), ("a", 20), ("c", 30), ("d", 5)] {
-      expect put_lesson(tutor, id, position, [`{"suffix_rule":"drop_e"}`]).status() == 200
+      save_lesson(tutor, id, "+drop_e", position)
     }
 
     expect tutor.delete("/lessons/d").status() == 204
@@ -163,18 +142,16 @@ test "lessons are listed in order, and can be moved and deleted" with scenarios 
 test "what a lesson teaches has to be in the course, and stays there" with scenarios {
   with_server(() => {
     tutor = log_in("head")
-    skills = [`{"whole_word":"SHIP"}`, sh]
-    _ = tutor.post("/words", ship)
-    expect put_lesson(tutor, "sh", 1, skills).text_at("field") == "teaches[1]"
-    _ = tutor.post("/patterns", `{"patterns":[{"letters":"sh","sounds":["SH"]}]}`)
-    expect put_lesson(tutor, "sh", 1, skills).text_at("teaches.0.whole_word") == "ship"
+    teaches = skills("SHIP sh=SH")
+    list_words(tutor, "Ship=SH.IH.P")
+    expect put_lesson(tutor, "sh", teaches).text_at("field") == "teaches[1]"
+    set_patterns(tutor, "sh=SH")
+    expect put_lesson(tutor, "sh", teaches).text_at("teaches.0.whole_word") == "ship"
 
     expect tutor.delete("/words/ship").status() == 409
     expect tutor.delete("/patterns/sh").status() == 409
-    expect tutor.post("/patterns", `{"patterns":[{"letters":"sh","sounds":["CH"]}]}`).status()
-      == 409
-    expect tutor.post("/patterns", `{"patterns":[{"letters":"sh","sounds":["SH","CH"]}]}`).status()
-      == 200
+    expect post_patterns(tutor, "sh=CH").status() == 409
+    expect post_patterns(tutor, "sh=SH,CH").status() == 200
   })
 }
 
@@ -182,12 +159,12 @@ test "when one tutor deletes a word as another puts it in a lesson, only one suc
     with scenarios {
   with_server(() => {
     tutor = log_in("head")
-    _ = tutor.post("/words", ship)
+    list_words(tutor, "Ship=SH.IH.P")
     statuses = simulate(only: [], () => tasks.map_index(2, i => {
       if i == 0 {
         tutor.delete("/words/ship").status()
       } else {
-        put_lesson(tutor, "a", 1, [`{"whole_word":"ship"}`]).status()
+        put_lesson(tutor, "a", skills("ship")).status()
       }
     }))
 
@@ -195,22 +172,20 @@ test "when one tutor deletes a word as another puts it in a lesson, only one suc
   })
 }
 
-const drop_e = `{"suffix_rule":"drop_e"}`
-const y_to_i = `{"suffix_rule":"y_to_i"}`
-
 test "a student's record has each lesson as it was taught" with scenarios {
   with_server(() => {
     (tutor, ann) = (log_in("head"), sign_up("ann"))
-    _ = put_lesson(tutor, "e", 1, [drop_e])
+    save_lesson(tutor, "e", "+drop_e")
     expect record(tutor, ann, "other").status() == 404
     expect tutor.put("/students/nobody/lessons/e", "").status() == 404
     expect record(tutor, ann, "e").status() == 200
 
-    _ = put_lesson(tutor, "e", 1, [drop_e, y_to_i])
-    expect ann.get("/students/me/lessons").json_at("items.0.taught") == "[{drop_e}]"
+    save_lesson(tutor, "e", "+drop_e +y_to_i")
+    expect ann.get("/students/me/lessons").json_at("items.0.taught") == `[{"suffix_rule":"drop_e"}]`
     teach(tutor, ann, "e")
     _ = tutor.delete("/lessons/e")
-    expect ann.get("/students/me/lessons").json_at("items.0.taught") == "[{drop_e},{y_to_i}]"
+    expect ann.get("/students/me/lessons").json_at("items.0.taught")
+      == `[{"suffix_rule":"drop_e"},{"suffix_rule":"y_to_i"}]`
 
     expect take_back(tutor, ann, "e").status() == 204
     expect take_back(tutor, ann, "e").status() == 404
@@ -222,7 +197,7 @@ test "a record is in the order that the lessons were taught" with scenarios {
   with_server(() => {
     (tutor, ann) = (log_in("head"), sign_up("ann"))
     for lesson in ["b", "c", "a"] {
-      _ = put_lesson(tutor, lesson, 1, [drop_e])
+      save_lesson(tutor, lesson, "+drop_e")
       teach(tutor, ann, lesson)
       wait(1m)
     }
@@ -235,7 +210,7 @@ test "a record is seen by its student and by whoever is a tutor now" with scenar
   with_server(() => {
     (head, ann, bo) = (log_in("head"), sign_up("ann"), sign_up("bo"))
     path = "/students/{ann.id}/lessons"
-    _ = put_lesson(head, "e", 1, [drop_e])
+    save_lesson(head, "e", "+drop_e")
     expect ann.get(path).status() == 200 and bo.get(path).status() == 404
     expect record(ann, ann, "e").status() == 403 and bo.get("/members").status() == 403
 
@@ -254,7 +229,7 @@ test "a record is seen by its student and by whoever is a tutor now" with scenar
 test "whatever fails, a lesson that was recorded is kept" with scenarios {
   with_server(() => {
     (tutor, ann) = (log_in("head"), sign_up("ann"))
-    for i in 0..3 { _ = put_lesson(tutor, "lesson-{i}", i, [drop_e]) }
+    for i in 0..3 { save_lesson(tutor, "lesson-{i}", "+drop_e", position: i) }
     replies = simulate(() => tasks.map_index(3, i => record(tutor, ann, "lesson-{i}")))
 
     saved = ann.get("/students/me/lessons")
@@ -268,17 +243,6 @@ fn check(caller: Member, passage: Str, student: Str = "me") -> Reply {
   caller.post("/students/{student}/check", json.object().put("passage", passage).finish())
 }
 
-const i_and_p = `{"pattern":{"letters":"i","sounds":"IH"}},{"pattern":{"letters":"p","sounds":"P"}}`
-
-// Lists "ship", with a lesson on its i and p, and another on its sh.
-fn add_ship_course(tutor: Member) {
-  _ = tutor.post("/words", ship)
-  patterns = `[{"letters":"sh","sounds":["SH"]},{"letters":"i","sounds":["IH"]},{"letters":"p","sounds":["P"]}]`
-  _ = tutor.post("/patterns", `{"patterns":` + patterns + "}")
-  expect put_lesson(tutor, "ip", 1, [i_and_p]).status() == 200
-  expect put_lesson(tutor, "sh", 2, [sh]).status() == 200
-}
-
 test "a word becomes readable when its last pattern is taught, and only for that student"
     with scenarios {
   with_server(() => {
@@ -286,6 +250,7 @@ test "a word becomes readable when its last pattern is taught, and only for that
     add_ship_course(tutor)
     teach(tutor, ann, "ip")
 
+    sh = `{"pattern":{"letters":"sh","sounds":"SH"}}`
     first = check(ann, "Ship ahoy!")
     expect first.json_at("share")
       == `{"words":2,"readable":0,"needs_teaching":1,"unknown":1,"percent":0}`
@@ -300,7 +265,7 @@ test "a word becomes readable when its last pattern is taught, and only for that
       == `[{"skill":` + sh + `,"words":1,"lesson":"sh","in_course":true}]`
 
     // Adding sh to a lesson that Ann has had doesn't teach it to her.
-    _ = put_lesson(tutor, "ip", 1, [i_and_p, sh])
+    save_lesson(tutor, "ip", "i=IH p=P sh=SH", position: 1)
     expect check(ann, "Ship ahoy!").int_at("share.percent") == 0
 
     teach(tutor, ann, "sh")
@@ -356,9 +321,8 @@ test "what each student can read follows a plain copy of their record" (actions:
     for action in opening + actions {
       match action {
         :write(topic, words) => {
-          teaches =
-            HeartWord.all.filter(it => words.has(it)).map(it => `{"whole_word":"` + it.name + `"}`)
-          expect put_lesson(tutor, topic.name, 1, [teaches.join(",")]).status() == 200
+          teaches = HeartWord.all.filter(it => words.has(it)).map(it => it.name)
+          save_lesson(tutor, topic.name, teaches.join(" "))
           lessons[topic] = words
         }
         :delete(topic) => {
@@ -431,7 +395,7 @@ fn set_up_student(name: Str) -> Customer {
   (head, student, spare) = (log_in("head"), sign_up(name), log_in(name))
   add_ship_course(head)
   _ = head.put("/suffix-rules/drop_e", `{"suffixes":["-ing"]}`)
-  _ = head.post("/patterns", s_or_z)
+  set_patterns(head, "-s=S,Z")
   _ = head.put("/suffix-sounds/-s", s_setting)
   teach(head, student, "ip")
   _ = student.get("/students/{student.id}/lessons")
@@ -470,7 +434,7 @@ test "no other student can tell that Ann has had a lesson" with scenarios {
 test "a lesson that's recorded as its student leaves isn't left behind" with scenarios {
   with_server(() => {
     (tutor, ann) = (log_in("head"), sign_up("ann"))
-    _ = put_lesson(tutor, "e", 1, [drop_e])
+    save_lesson(tutor, "e", "+drop_e")
     statuses = simulate(only: [], () => tasks.map_index(2, i => {
       if i == 0 { ann.delete("/me").status() } else { record(tutor, ann, "e").status() }
     }))
@@ -523,16 +487,8 @@ test "following the advice through the sample course makes a passage readable" w
 fn set_up_legend() -> Member {
   tutor = log_in("head")
   add_sample_course(tutor)
-  patterns = `[{"letters":"g","sounds":["G","JH"]},{"letters":"e","sounds":["EH","IY","AH"]}]`
-  expect tutor.post("/patterns", `{"patterns":` + patterns + "}").status() == 200
-  for word in [
-    `{"spelling":"leg","sounds":["L EH G"]}`,
-    `{"spelling":"end","sounds":["EH N D"]}`,
-    `{"spelling":"legend","sounds":["L EH JH AH N D"]}`,
-  ] {
-    expect tutor.post("/words", `{"words":[` + word + "]}").status() == 200
-  }
-
+  set_patterns(tutor, "g=G,JH e=EH,IY,AH")
+  list_words(tutor, "leg=L.EH.G end=EH.N.D legend=L.EH.JH.AH.N.D")
   enroll_with(tutor, "ann", "first-sounds heart-words suffixes")
 }
 
@@ -615,13 +571,13 @@ test "the course's routes refuse a spelling that has a break" with scenarios {
 
     pattern = `{"patterns":[{"letters":"s-\nh","sounds":["SH"]}]}`
     expect tutor.post("/patterns", pattern).status() == 400
-    for skill in [`{"whole_word":"leg-\nend"}`, `{"pattern":{"letters":"s-\nh","sounds":"SH"}}`] {
-      expect put_lesson(tutor, "broken", 1, [skill]).status() == 400
+    broken_sh = Pattern { letters: "s-\nh", sounds: "SH" }
+    for skill in [Skill.whole_word("leg-\nend"), :pattern(broken_sh)] {
+      expect put_lesson(tutor, "broken", Set.of([skill])).status() == 400
     }
   })
 }
 
-const s_or_z = `{"patterns":[{"letters":"-s","sounds":["S","Z"]}]}`
 const s_setting = `{"after":{"P":"S","T":"S"},"otherwise":"Z"}`
 const sample_settings = embed "../sample/suffix-sounds/"
 
@@ -690,7 +646,7 @@ test "a bad suffix setting changes nothing" with scenarios {
     }
 
     expect tutor.put("/suffix-sounds/-s", setting_with_keys(101)).status() == 400
-    expect tutor.post("/patterns", `{"patterns":[{"letters":"-s","sounds":["S"]}]}`).status() == 409
+    expect post_patterns(tutor, "-s=S").status() == 409
     expect tutor.delete("/patterns/-s").status() == 409
     expect tutor.get("/suffix-sounds").body == before
 
@@ -703,16 +659,11 @@ test "a suffix keeps the sounds that its setting uses, though no lesson teaches 
     with scenarios {
   with_server(() => {
     tutor = log_in("head")
-    _ = tutor.post("/patterns", `{"patterns":[{"letters":"-s","sounds":["S","Z","IH Z"]}]}`)
+    set_patterns(tutor, "-s=S,Z,IH.Z")
     expect tutor.put("/suffix-sounds/-s", s_setting).status() == 200
-    for left in [`["S","IH Z"]`, `["Z","IH Z"]`] {
-      expect tutor.post("/patterns", `{"patterns":[{"letters":"-s","sounds":` + left + "}]}")
-          .status()
-        == 409
-    }
-
+    for left in ["-s=S,IH.Z", "-s=Z,IH.Z"] { expect post_patterns(tutor, left).status() == 409 }
     expect tutor.delete("/patterns/-s").status() == 409
-    expect tutor.post("/patterns", s_or_z).status() == 200
+    expect post_patterns(tutor, "-s=S,Z").status() == 200
     _ = tutor.delete("/suffix-sounds/-s")
     expect tutor.delete("/patterns/-s").status() == 204
   })
@@ -722,7 +673,7 @@ test "when one tutor deletes a suffix as another sets its sounds, only one succe
     with scenarios {
   with_server(() => {
     tutor = log_in("head")
-    _ = tutor.post("/patterns", s_or_z)
+    set_patterns(tutor, "-s=S,Z")
     statuses = simulate(only: [], () => tasks.map_index(2, i => {
       if i == 0 {
         tutor.delete("/patterns/-s").status()
@@ -837,7 +788,7 @@ test "drafts follow the suffix rules, and a word with several isn't ready" with 
     expect unknown_in(draft(tutor, "caned shiped boxed seed"))
       == ["caned 1", "shiped 1", "boxed 1 (B AA K S T, box, -ed, null)", "seed 1"]
 
-    _ = tutor.post("/words", `{"words":[{"spelling":"singe","sounds":["S IH N JH"]}]}`)
+    list_words(tutor, "singe=S.IH.N.JH")
     reply = draft(tutor, "reading singing")
     expect unknown_in(reply) == [
       "reading 1 (R EH D IH NG, read, -ing, null) (R IY D IH NG, read, -ing, null)",
@@ -878,7 +829,6 @@ fn Class.lessons_and_records(self) -> Text {
     + @bob.get("/students/me/lessons").body
 }
 
-const ck = `{"pattern":{"letters":"ck","sounds":"K"}}`
 const duck_passage = "The duck was hopping on a ship, Zed."
 
 test "a renamed lesson has its new id in the course, the records and the reports" with scenarios {
@@ -912,7 +862,10 @@ test "a renamed lesson has its new id in the course, the records and the reports
     expect words_and_percent(for_ann) == (8, 50)
     expect for_ann.text_at("next_lesson.id") == "two-letters"
     expect for_ann.json_at("next_lesson.words") == `["duck","ship"]`
-    for skill in [ck, sh] {
+    for skill in [
+      `{"pattern":{"letters":"ck","sounds":"K"}}`,
+      `{"pattern":{"letters":"sh","sounds":"SH"}}`,
+    ] {
       expect for_ann.json_at("to_teach")
         .contains(skill + `,"words":1,"lesson":"two-letters","in_course":true}`)
     }
@@ -949,7 +902,7 @@ test "a rename can change the order of lessons at the same position" with scenar
   with_server(() => {
     Class { tutor, ann, .. } = set_up_class()
     _ = rename(tutor, "digraphs", "two-letters")
-    expect put_lesson(tutor, "review", 30, [ck, sh]).status() == 200
+    save_lesson(tutor, "review", "ck=K sh=SH", position: 30)
     expect check(ann, duck_passage).text_at("next_lesson.id") == "review"
     expect rename(tutor, "two-letters", "digraphs").status() == 200
     expect check(ann, duck_passage).text_at("next_lesson.id") == "digraphs"
@@ -975,7 +928,7 @@ test "a deleted lesson's id is in use until no record has it" with scenarios {
 // Returns a tutor, and two students who have had the only lesson, "e".
 fn set_up_one_lesson() -> Class {
   tutor = log_in("head")
-  _ = put_lesson(tutor, "e", 1, [drop_e])
+  save_lesson(tutor, "e", "+drop_e")
   Class { tutor, ann: enroll_with(tutor, "ann", "e"), bob: enroll_with(tutor, "bob", "e") }
 }
 
@@ -1007,7 +960,7 @@ test "when two tutors rename a lesson at once, only one succeeds" with scenarios
 test "a lesson that's recorded as it's renamed isn't left under its old id" with scenarios {
   with_server(() => {
     (tutor, ann) = (log_in("head"), sign_up("ann"))
-    _ = put_lesson(tutor, "e", 1, [drop_e])
+    save_lesson(tutor, "e", "+drop_e")
     statuses = simulate(only: [], () => tasks.map_index(2, i => {
       if i == 0 { rename(tutor, "e", "new").status() } else { record(tutor, ann, "e").status() }
     }))
@@ -1016,27 +969,6 @@ test "a lesson that's recorded as it's renamed isn't left under its old id" with
     expect (statuses == [200, 200] and recorded == ["new"])
       or (statuses == [200, 404] and recorded.is_empty())
   })
-}
-
-// Sends entries that are written as "r=R,ER x=K.S" to /words or /patterns.
-fn add_entries(tutor: Member, list: Str, field: Str, written: Str) {
-  entries = written.words().map(entry => {
-    parsed = samples.pattern(entry)
-    choices = parsed.sounds.split(',').map(it => copy it)
-    json.object().put(field, parsed.letters).put("sounds", choices).finish()
-  })
-
-  expect tutor.post("/{list}", "\{\"{list}\":[{entries.join(",")}]}").status() == 200
-}
-
-fn list_words(tutor: Member, written: Str) { add_entries(tutor, "words", "spelling", written) }
-
-fn set_patterns(tutor: Member, written: Str) { add_entries(tutor, "patterns", "letters", written) }
-
-// Saves a lesson on skills that are written as `samples.skills` reads them.
-fn save_lesson(tutor: Member, id: Str, written: Str) {
-  teaches = samples.skills(written).map(skill => json.encode(skill))
-  expect put_lesson(tutor, id, 90, [teaches.join(",")]).status() == 200
 }
 
 // Returns the student's percent, and the passage with brackets around what needs teaching.
@@ -1131,7 +1063,8 @@ test "recording an edited lesson again keeps what was taken out of it" with scen
 
     recorded = record(tutor, bob, "digraphs")
     expect marked(bob, "whack duck") == (100, "whack duck")
-    expect recorded.int_at("taught.size") == 10 and recorded.json_at("taught.1") == ck
+    expect recorded.int_at("taught.size") == 10
+    expect recorded.json_at("taught.1") == `{"pattern":{"letters":"ck","sounds":"K"}}`
     expect recorded.text_at("title") == "On digraphs" and recorded.text_at("at") > first_at
 
     kill()
@@ -1161,14 +1094,14 @@ test "a lesson that's edited and recorded by two tutors at once keeps all that i
     with scenarios {
   with_server(() => {
     Class { tutor, ann, .. } = set_up_one_lesson()
-    added = [y_to_i, `{"suffix_rule":"double_consonant"}`]
+    added = ["+y_to_i", "+double_consonant"]
     replies = simulate(only: [], () => tasks.map_index(2, i => {
-      _ = put_lesson(tutor, "e", 1, [added[i]])
+      save_lesson(tutor, "e", added[i])
       record(tutor, ann, "e").json_at("taught")
     }))
 
     kept = ann.get("/students/me/lessons").json_at("items.0.taught")
-    expect kept.contains(drop_e) and replies.has(kept)
+    expect kept.contains(`{"suffix_rule":"drop_e"}`) and replies.has(kept)
     for reply in replies { expect kept.starts_with(reply.trim_suffix("]")) }
   })
 }
@@ -1263,7 +1196,7 @@ test "whoever comes and goes, head tutors rank in the order that they were added
         statuses = [
           account.member.get("/students/{ann.id}/lessons").status(),
           check(account.member, "ship", ann.id).status(),
-          account.member.post("/words", ship).status(),
+          post_words(account.member, "Ship=SH.IH.P").status(),
         ]
         expect statuses
           == if account.standing is :member { [404, 404, 403] } else { [200, 200, 200] }
@@ -1305,8 +1238,8 @@ test "an entry of to_teach is in the course just if a lesson could teach it" (se
 
     reply = check(ann, "shape shaping apple")
     for at in 0..reply.int_at("to_teach.size") {
-      saved = put_lesson(tutor, "new", 1, [reply.json_at("to_teach.{at}.skill")])
-      expect saved.status()
+      skill = json.decode_strict<Skill>(reply.json_at("to_teach.{at}.skill"))
+      expect put_lesson(tutor, "new", Set.of([skill])).status()
         == if reply.json_at("to_teach.{at}.in_course") == "true" { 200 } else { 400 }
     }
   })

@@ -1,5 +1,8 @@
 // What the tests of the running server share.
+import json
 import server/scenarios { Reply, TestClient, anonymous, as_user }
+import /src/lessons { Skill }
+import /src/samples
 
 // Someone who is signed in.
 pub data Member { client: TestClient, id: Text }
@@ -43,4 +46,56 @@ pub fn record(tutor: Member, student: Member, lesson: Str) -> Reply {
 
 pub fn take_back(tutor: Member, student: Member, lesson: Str) -> Reply {
   tutor.delete("/students/{student.id}/lessons/{lesson}")
+}
+
+// Words and patterns are written as "r=R,ER x=K.S", with a dot between sounds and a comma between
+// alternatives. A lesson's skills are written as `samples.skills` reads them.
+pub fn post_words(caller: Member, written: Str) -> Reply {
+  caller.post("/words", batch("words", "spelling", written))
+}
+
+pub fn post_patterns(caller: Member, written: Str) -> Reply {
+  caller.post("/patterns", batch("patterns", "letters", written))
+}
+
+fn batch(list: Str, field: Str, written: Str) -> Text {
+  entries = written.words().map(entry => {
+    parsed = samples.pattern(entry)
+    choices = parsed.sounds.split(',').map(it => copy it)
+    json.object().put(field, parsed.letters).put("sounds", choices).finish()
+  })
+
+  "\{\"{list}\":[{entries.join(",")}]}"
+}
+
+const after_sample_lessons = 90
+
+pub fn put_lesson(
+  caller: Member,
+  id: Str,
+  teaches: Set<Skill>,
+  position: Int = after_sample_lessons,
+) -> Reply {
+  body =
+    json.object().put("title", "On {id}").put("position", position).put("teaches", teaches.keys())
+  caller.put("/lessons/{id}", body.finish())
+}
+
+// These three make the same requests, and expect them to work.
+pub fn list_words(tutor: Member, written: Str) { expect post_words(tutor, written).status() == 200 }
+
+pub fn set_patterns(tutor: Member, written: Str) {
+  expect post_patterns(tutor, written).status() == 200
+}
+
+pub fn save_lesson(tutor: Member, id: Str, written: Str, position: Int = after_sample_lessons) {
+  expect put_lesson(tutor, id, samples.skills(written), position).status() == 200
+}
+
+// Lists "ship", with a lesson on its i and p, and another on its sh.
+pub fn add_ship_course(tutor: Member) {
+  list_words(tutor, "Ship=SH.IH.P")
+  set_patterns(tutor, "sh=SH i=IH p=P")
+  save_lesson(tutor, "ip", "i=IH p=P", position: 1)
+  save_lesson(tutor, "sh", "sh=SH", position: 2)
 }
