@@ -11,9 +11,9 @@ send() {
 
 send POST /patterns @patterns.json
 send POST /words @words.json
-send PUT /suffix-rules/double_consonant '{"suffixes": ["-ed", "-ing"]}'
-send PUT /suffix-rules/drop_e '{"suffixes": ["-ed", "-ing"]}'
-send PUT /suffix-rules/y_to_i '{"suffixes": ["-ed"]}'
+for file in suffix-rules/*.json; do
+  send PUT "/suffix-rules/$(basename "$file" .json)" "@$file"
+done
 for file in suffix-sounds/*.json; do
   send PUT "/suffix-sounds/-$(basename "$file" .json)" "@$file"
 done

@@ -11,7 +11,8 @@ import ./patterns as pattern_types { Pattern }
 import ./samples { skills }
 import ./scenes/helpers {
   Member, appoint, dismiss, enroll_with, log_in, record, sign_up, take_back, teach, add_ship_course,
-  list_words, post_patterns, post_words, put_lesson, save_lesson, set_patterns,
+  add_sample_course, add_sample_settings, add_sample_without_settings, list_words, post_patterns,
+  post_words, put_lesson, save_lesson, set_patterns,
 }
 
 fn with_server(scene: fn()) {
@@ -445,22 +446,6 @@ test "a lesson that's recorded as its student leaves isn't left behind" with sce
   })
 }
 
-const sample_patterns: Str = embed "../sample/patterns.json"
-const sample_words: Str = embed "../sample/words.json"
-const sample_lessons = embed "../sample/lessons/"
-
-fn add_sample_course(tutor: Member) {
-  expect tutor.post("/patterns", sample_patterns).status() == 200
-  expect tutor.post("/words", sample_words).status() == 200
-  for rule in ["double_consonant", "drop_e", "y_to_i"] {
-    _ = tutor.put("/suffix-rules/{rule}", `{"suffixes":["-ed","-ing"]}`)
-  }
-
-  for (file, body) in sample_lessons {
-    expect tutor.put("/lessons/{file.trim_suffix(".json")}", body.utf8_lossy()).status() == 200
-  }
-}
-
 test "following the advice through the sample course makes a passage readable" with scenarios {
   with_server(() => {
     (tutor, ann) = (log_in("head"), sign_up("ann"))
@@ -579,19 +564,11 @@ test "the course's routes refuse a spelling that has a break" with scenarios {
 }
 
 const s_setting = `{"after":{"P":"S","T":"S"},"otherwise":"Z"}`
-const sample_settings = embed "../sample/suffix-sounds/"
-
-fn add_sample_settings(tutor: Member) {
-  for (file, body) in sample_settings {
-    expect tutor.put("/suffix-sounds/-{file.trim_suffix(".json")}", body.utf8_lossy()).status()
-      == 200
-  }
-}
 
 test "suffix settings survive a restart, and can be replaced and deleted" with scenarios {
   with_server(() => {
     (tutor, ann) = (log_in("head"), sign_up("ann"))
-    add_sample_course(tutor)
+    add_sample_without_settings(tutor)
     expect tutor.get("/suffix-sounds").body == `{"items":[]}`
     expect tutor.put("/suffix-sounds/-S", `{"after":{"B":"Z"},"otherwise":"S"}`).body
       == `{"suffix":"-s","after":{"B":"Z"},"otherwise":"S"}`
@@ -624,7 +601,6 @@ test "a bad suffix setting changes nothing" with scenarios {
   with_server(() => {
     tutor = log_in("head")
     add_sample_course(tutor)
-    add_sample_settings(tutor)
     before = tutor.get("/suffix-sounds").body
 
     for (suffix, said) in [("-ly", "L IY"), ("sh", "SH"), ("-", "S"), ("-abcdefghi", "S")] {
@@ -708,7 +684,7 @@ fn unknown_in(reply: Reply) -> List<Text> {
 test "a suffix with no setting is drafted with each of its sounds" with scenarios {
   with_server(() => {
     tutor = log_in("head")
-    add_sample_course(tutor)
+    add_sample_without_settings(tutor)
     reply = draft(tutor, "ducks fishing")
     expect unknown_in(reply) == [
       "ducks 1 (D AH K S, duck, -s, null) (D AH K Z, duck, -s, null)",
@@ -740,7 +716,7 @@ test "only a tutor drafts, and with a check's limits" with scenarios {
 test "a drafted word stays unknown until a tutor lists it" with scenarios {
   with_server(() => {
     tutor = log_in("head")
-    add_sample_course(tutor)
+    add_sample_without_settings(tutor)
     ann = enroll_with(tutor, "ann", "first-sounds heart-words digraphs suffixes")
 
     passage = "The ducks shopped. Zed fished and rained on Ducks."
@@ -778,7 +754,6 @@ test "drafts follow the suffix rules, and a word with several isn't ready" with 
   with_server(() => {
     tutor = log_in("head")
     add_sample_course(tutor)
-    add_sample_settings(tutor)
     expect unknown_in(draft(tutor, "hoped baking wetted be-\nds")) == [
       "hoped 1 (HH OW P T, hope, -ed, drop_e)",
       "baking 1 (B EY K IH NG, bake, -ing, drop_e)",
@@ -1023,7 +998,6 @@ test "teasing is built from tease, and never from teas" with scenarios {
   with_server(() => {
     tutor = log_in("head")
     add_sample_course(tutor)
-    add_sample_settings(tutor)
     set_patterns(tutor, "se=Z")
     list_words(tutor, """
       tea=T.IY teas=T.IY.Z tease=T.IY.Z teasing=T.IY.Z.IH.NG

@@ -99,3 +99,30 @@ pub fn add_ship_course(tutor: Member) {
   save_lesson(tutor, "ip", "i=IH p=P", position: 1)
   save_lesson(tutor, "sh", "sh=SH", position: 2)
 }
+
+const sample_patterns: Str = embed "../../sample/patterns.json"
+const sample_words: Str = embed "../../sample/words.json"
+const sample_rules = embed "../../sample/suffix-rules/"
+const sample_lessons = embed "../../sample/lessons/"
+const sample_settings = embed "../../sample/suffix-sounds/"
+
+// Loads the same files as sample/load.sh.
+pub fn add_sample_course(tutor: Member) {
+  add_sample_without_settings(tutor)
+  add_sample_settings(tutor)
+}
+
+pub fn add_sample_without_settings(tutor: Member) {
+  expect tutor.post("/patterns", sample_patterns).status() == 200
+  expect tutor.post("/words", sample_words).status() == 200
+  put_each(tutor, "/suffix-rules/", sample_rules)
+  put_each(tutor, "/lessons/", sample_lessons)
+}
+
+pub fn add_sample_settings(tutor: Member) { put_each(tutor, "/suffix-sounds/-", sample_settings) }
+
+fn put_each(tutor: Member, prefix: Str, files: [(Str, [u8])]) {
+  for (name, body) in files {
+    expect tutor.put(prefix + name.trim_suffix(".json"), body.utf8_lossy()).status() == 200
+  }
+}
