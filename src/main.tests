@@ -4,15 +4,16 @@ import random
 import tasks
 import server/access_test { Customer }
 import server/request_search
-import server/scenarios { Reply, anonymous, day, kill, start, wait }
+import server/scenarios { anonymous, day, kill, start, wait }
 import server/two_worlds
 import ./lessons as lesson_types { Skill }
 import ./patterns as pattern_types { Pattern }
 import ./samples { skills }
 import ./scenes/helpers {
-  Member, appoint, dismiss, enroll_with, log_in, record, sign_up, take_back, teach, add_ship_course,
-  add_sample_course, add_sample_settings, add_sample_without_settings, list_words, post_patterns,
-  post_words, put_lesson, save_lesson, set_patterns,
+  Member, add_sample_course, add_sample_settings, add_sample_without_settings, add_ship_course,
+  appoint, check, dismiss, draft, enroll_with, ids_in, list_words, log_in, marked, pieces_in,
+  post_patterns, post_words, put_lesson, record, rename, restart_with_head, save_lesson,
+  set_patterns, sign_up, take_back, teach, unknown_in, words_and_percent,
 }
 
 fn with_server(scene: fn()) {
@@ -238,10 +239,6 @@ test "whatever fails, a lesson that was recorded is kept" with scenarios {
       if reply.end is :status(200) { expect saved.contains("lesson-{i}") }
     }
   })
-}
-
-fn check(caller: Member, passage: Str, student: Str = "me") -> Reply {
-  caller.post("/students/{student}/check", json.object().put("passage", passage).finish())
 }
 
 test "a word becomes readable when its last pattern is taught, and only for that student"
@@ -477,20 +474,6 @@ fn set_up_legend() -> Member {
   enroll_with(tutor, "ann", "first-sounds heart-words suffixes")
 }
 
-// Returns the pieces with bars between them, and brackets around those that need teaching.
-fn pieces_in(reply: Reply) -> Text {
-  pieces = List.filled_by(reply.int_at("pieces.size"), i => {
-    text = reply.text_at("pieces.{i}.text")
-    if reply.text_at("pieces.{i}.mark") == "needs_teaching" { "[{text}]" } else { text }
-  })
-
-  pieces.join("|")
-}
-
-fn words_and_percent(reply: Reply) -> (Int, Int) {
-  (reply.int_at("share.words"), reply.int_at("share.percent"))
-}
-
 test "a word that's broken across two lines is still one word" with scenarios {
   with_server(() => {
     ann = set_up_legend()
@@ -662,25 +645,6 @@ test "when one tutor deletes a suffix as another sets its sounds, only one succe
   })
 }
 
-fn draft(caller: Member, passage: Str) -> Reply {
-  caller.post("/drafts", json.object().put("passage", passage).finish())
-}
-
-// Writes each unknown word with its count, and then its drafts as (sounds, base, suffix, rule).
-fn unknown_in(reply: Reply) -> List<Text> {
-  List.filled_by(reply.int_at("unknown.size"), i => {
-    var line = "{reply.text_at("unknown.{i}.spelling")} {reply.int_at("unknown.{i}.count")}"
-    for at in 0..reply.int_at("unknown.{i}.drafts.size") {
-      fields = ["sounds", "base", "suffix", "rule"].map(
-        name => reply.json_at("unknown.{i}.drafts.{at}.{name}")
-      )
-      line.add(" ({fields.join(", ").replace("\"", "")})")
-    }
-
-    line
-  })
-}
-
 test "a suffix with no setting is drafted with each of its sounds" with scenarios {
   with_server(() => {
     tutor = log_in("head")
@@ -771,14 +735,6 @@ test "drafts follow the suffix rules, and a word with several isn't ready" with 
     ]
     expect reply.json_at("ready") == "[]"
   })
-}
-
-fn rename(caller: Member, old_id: Str, new_id: Str) -> Reply {
-  caller.post("/lessons/{old_id}/rename", json.object().put("id", new_id).finish())
-}
-
-fn ids_in(listed: Reply) -> List<Text> {
-  List.filled_by(listed.int_at("items.size"), i => listed.text_at("items.{i}.id"))
 }
 
 data Class { tutor: Member, ann: Member, bob: Member }
@@ -946,12 +902,6 @@ test "a lesson that's recorded as it's renamed isn't left under its old id" with
   })
 }
 
-// Returns the student's percent, and the passage with brackets around what needs teaching.
-fn marked(student: Member, passage: Str) -> (Int, Text) {
-  reply = check(student, passage)
-  (reply.int_at("share.percent"), pieces_in(reply).replace("|", ""))
-}
-
 // Returns the letters of the pattern that each part of the word belongs to.
 fn patterns_in(tutor: Member, word: Str) -> Text {
   shown = tutor.get("/words/{word}")
@@ -1095,10 +1045,6 @@ test "a student's copy of a lesson can't grow past 200 items" with scenarios {
     expect record(tutor, cy, "long").status() == 409
     expect cy.get("/students/me/lessons").body == before
   })
-}
-
-fn restart_with_head(name: Str) {
-  start(["HEAD_TUTOR={name}", "HEAD_TUTOR_PASSWORD={name} password"])
 }
 
 test "a head tutor can dismiss an earlier one, and never a later one" with scenarios {

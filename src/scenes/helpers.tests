@@ -1,6 +1,6 @@
-// What the tests of the running server share.
+// What the tests of the running server share: members, records, courses, and reading replies.
 import json
-import server/scenarios { Reply, TestClient, anonymous, as_user }
+import server/scenarios { Reply, TestClient, anonymous, as_user, start }
 import /src/lessons { Skill }
 import /src/samples
 
@@ -22,6 +22,10 @@ pub fn log_in(name: Str) -> Member { sign_in_at("/login", name) }
 fn sign_in_at(path: Str, name: Str) -> Member {
   reply = anonymous().post(path, "name={name}&password={name}+password", :form)
   Member { client: as_user(name).with_login(reply), id: reply.text_at("id") }
+}
+
+pub fn restart_with_head(name: Str) {
+  start(["HEAD_TUTOR={name}", "HEAD_TUTOR_PASSWORD={name} password"])
 }
 
 pub fn appoint(caller: Member, other: Member) -> Reply { caller.put("/tutors/{other.id}") }
@@ -92,6 +96,10 @@ pub fn save_lesson(tutor: Member, id: Str, written: Str, position: Int = after_s
   expect put_lesson(tutor, id, samples.skills(written), position).status() == 200
 }
 
+pub fn rename(caller: Member, old_id: Str, new_id: Str) -> Reply {
+  caller.post("/lessons/{old_id}/rename", json.object().put("id", new_id).finish())
+}
+
 // Lists "ship", with a lesson on its i and p, and another on its sh.
 pub fn add_ship_course(tutor: Member) {
   list_words(tutor, "Ship=SH.IH.P")
@@ -125,4 +133,51 @@ fn put_each(tutor: Member, prefix: Str, files: [(Str, [u8])]) {
   for (name, body) in files {
     expect tutor.put(prefix + name.trim_suffix(".json"), body.utf8_lossy()).status() == 200
   }
+}
+
+pub fn check(caller: Member, passage: Str, student: Str = "me") -> Reply {
+  caller.post("/students/{student}/check", json.object().put("passage", passage).finish())
+}
+
+pub fn draft(caller: Member, passage: Str) -> Reply {
+  caller.post("/drafts", json.object().put("passage", passage).finish())
+}
+
+// Returns the student's percent, and the passage with brackets around what needs teaching.
+pub fn marked(student: Member, passage: Str) -> (Int, Text) {
+  reply = check(student, passage)
+  (reply.int_at("share.percent"), pieces_in(reply).replace("|", ""))
+}
+
+// Returns the pieces with bars between them, and brackets around those that need teaching.
+pub fn pieces_in(reply: Reply) -> Text {
+  pieces = List.filled_by(reply.int_at("pieces.size"), i => {
+    text = reply.text_at("pieces.{i}.text")
+    if reply.text_at("pieces.{i}.mark") == "needs_teaching" { "[{text}]" } else { text }
+  })
+
+  pieces.join("|")
+}
+
+pub fn words_and_percent(reply: Reply) -> (Int, Int) {
+  (reply.int_at("share.words"), reply.int_at("share.percent"))
+}
+
+// Writes each unknown word with its count, and then its drafts as (sounds, base, suffix, rule).
+pub fn unknown_in(reply: Reply) -> List<Text> {
+  List.filled_by(reply.int_at("unknown.size"), i => {
+    var line = "{reply.text_at("unknown.{i}.spelling")} {reply.int_at("unknown.{i}.count")}"
+    for at in 0..reply.int_at("unknown.{i}.drafts.size") {
+      fields = ["sounds", "base", "suffix", "rule"].map(
+        name => reply.json_at("unknown.{i}.drafts.{at}.{name}")
+      )
+      line.add(" ({fields.join(", ").replace("\"", "")})")
+    }
+
+    line
+  })
+}
+
+pub fn ids_in(listed: Reply) -> List<Text> {
+  List.filled_by(listed.int_at("items.size"), i => listed.text_at("items.{i}.id"))
 }
