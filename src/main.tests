@@ -8,47 +8,16 @@ import server/scenarios { anonymous, day, kill, start, wait }
 import server/two_worlds
 import ./lessons as lesson_types { Skill }
 import ./patterns as pattern_types { Pattern }
-import ./samples { skills }
+import ./samples
 import ./scenes/helpers {
   Member, add_sample_course, add_sample_settings, add_sample_without_settings, add_ship_course,
   appoint, check, dismiss, draft, enroll_with, ids_in, list_words, log_in, marked, pieces_in,
-  post_patterns, post_words, put_lesson, record, rename, restart_with_head, save_lesson,
-  set_patterns, sign_up, take_back, teach, unknown_in, words_and_percent,
+  post_words, put_lesson, record, rename, restart_with_head, save_lesson, set_patterns, sign_up,
+  take_back, teach, unknown_in, words_and_percent,
 }
 
-fn with_server(scene: fn()) {
+pub fn with_server(scene: fn()) {
   scenarios.run(main, settings: ["HEAD_TUTOR=head", "HEAD_TUTOR_PASSWORD=head password"], scene)
-}
-
-test "a tutor's words survive a crash, and a student can't add any" with scenarios {
-  with_server(() => {
-    tutor = log_in("head")
-    expect post_words(sign_up("ann"), "Ship=SH.IH.P").status() == 403
-    expect post_words(tutor, "Ship=SH.IH.P").int_at("words_on_list") == 1
-
-    kill()
-    start([])
-    expect post_words(tutor, "").int_at("words_on_list") == 1
-  })
-}
-
-test "a batch with one bad word saves nothing" with scenarios {
-  with_server(() => {
-    tutor = log_in("head")
-    for (bad, field) in [
-      (`{"spelling":"ice cream","sounds":["AY S"]}`, "words[1].spelling"),
-      (`{"spelling":"a\u3164\u0301","sounds":["AH"]}`, "words[1].spelling"),
-      (`{"spelling":"AT","sounds":["AE T"]}`, "words[1].spelling"),
-      (`{"spelling":"it","sounds":[]}`, "words[1].sounds"),
-      (`{"spelling":"it","sounds":[""]}`, "words[1].sounds[0]"),
-      (`{"spelling":"it","sounds":["IH  T"]}`, "words[1].sounds[0]"),
-    ] {
-      reply = tutor.post("/words", `{"words":[{"spelling":"at","sounds":["AE T"]},` + bad + "]}")
-      expect reply.status() == 400 and reply.text_at("field") == field
-    }
-
-    expect post_words(tutor, "").int_at("words_on_list") == 0
-  })
 }
 
 test "an old session needs the password to delete the account" with scenarios {
@@ -57,36 +26,6 @@ test "an old session needs the password to delete the account" with scenarios {
     wait(day)
     expect ann.delete("/me").status() == 403
     expect ann.client.call("DELETE", "/me", `{"password":"ann password"}`).status() == 204
-  })
-}
-
-test "words are listed in pages, replaced and deleted" with scenarios {
-  with_server(() => {
-    tutor = log_in("head")
-    list_words(tutor, "Ship=SH.IH.P")
-    list_words(tutor, "read=R.IY.D")
-    list_words(tutor, "read=R.IY.D,R.EH.D")
-
-    first = tutor.get("/words?limit=1")
-    expect first.json_at("items.0.sounds") == `["R IY D","R EH D"]`
-    second = tutor.get("/words?limit=1&from={first.text_at("next")}")
-    expect second.text_at("items.0.spelling") == "ship" and second.json_at("next") == "null"
-
-    expect tutor.delete("/words/SHIP").status() == 204
-    expect tutor.delete("/words/ship").status() == 404
-    expect tutor.get("/words").int_at("items.size") == 1
-  })
-}
-
-test "patterns are saved, listed and deleted" with scenarios {
-  with_server(() => {
-    tutor = log_in("head")
-    expect post_patterns(tutor, "C=K,S -ed=T").int_at("saved") == 2
-    for bad in ["a_o=EY", "-e="] { expect post_patterns(tutor, bad).status() == 400 }
-
-    expect tutor.delete("/patterns/-ed").status() == 204
-    expect tutor.delete("/patterns/-ed").status() == 404
-    expect tutor.get("/patterns").json_at("items") == `[{"letters":"c","sounds":["K","S"]}]`
   })
 }
 
@@ -102,75 +41,6 @@ test "a tutor sees how a word is split, and which pattern is missing" with scena
     expect shown.json_at("splits.0.0.is_in_course") == "false"
     expect shown.json_at("splits.0.1.is_in_course") == "true"
     expect tutor.get("/words/shop").status() == 404
-  })
-}
-
-test "a suffix rule is used for the suffixes that a tutor gives it" with scenarios {
-  with_server(() => {
-    tutor = log_in("head")
-    list_words(tutor, "up=AH.P upped=AH.P.T")
-    set_patterns(tutor, "u=AH -ed=T")
-    expect not tutor.get("/words/upped").contains("double_consonant")
-
-    expect tutor.put("/suffix-rules/triple", `{"suffixes":["-ed"]}`).status() == 404
-    expect tutor.put("/suffix-rules/double_consonant", `{"suffixes":["ed"]}`).status() == 400
-    expect tutor.put("/suffix-rules/double_consonant", `{"suffixes":["-ed"]}`).status() == 200
-    expect tutor.get("/suffix-rules").json_at("items.0")
-      == `{"rule":"double_consonant","suffixes":["-ed"]}`
-    expect tutor.get("/words/upped").json_at("splits.0.1.suffix_rules") == `["double_consonant"]`
-
-    unbuilt = `{"spelling":"upped","sounds":["AH P T"],"may_have_suffix":false}`
-    _ = tutor.post("/words", `{"words":[` + unbuilt + "]}")
-    expect tutor.get("/words").json_at("items.1") == unbuilt
-    expect tutor.get("/words/upped").text_at("splits.0.1.letters") == "pped"
-  })
-}
-
-test "lessons are listed in order, and can be moved and deleted" with scenarios {
-  with_server(() => {
-    tutor = log_in("head")
-    for (id, position) in [("c", 10), ("b", 20), ("a", 20), ("c", 30), ("d", 5)] {
-      save_lesson(tutor, id, "+drop_e", position)
-    }
-
-    expect tutor.delete("/lessons/d").status() == 204
-    expect tutor.delete("/lessons/d").status() == 404
-    listed = tutor.get("/lessons")
-    expect List.filled_by(listed.int_at("items.size"), i => listed.text_at("items.{i}.id"))
-      == ["a", "b", "c"]
-  })
-}
-
-test "what a lesson teaches has to be in the course, and stays there" with scenarios {
-  with_server(() => {
-    tutor = log_in("head")
-    teaches = skills("SHIP sh=SH")
-    list_words(tutor, "Ship=SH.IH.P")
-    expect put_lesson(tutor, "sh", teaches).text_at("field") == "teaches[1]"
-    set_patterns(tutor, "sh=SH")
-    expect put_lesson(tutor, "sh", teaches).text_at("teaches.0.whole_word") == "ship"
-
-    expect tutor.delete("/words/ship").status() == 409
-    expect tutor.delete("/patterns/sh").status() == 409
-    expect post_patterns(tutor, "sh=CH").status() == 409
-    expect post_patterns(tutor, "sh=SH,CH").status() == 200
-  })
-}
-
-test "when one tutor deletes a word as another puts it in a lesson, only one succeeds"
-    with scenarios {
-  with_server(() => {
-    tutor = log_in("head")
-    list_words(tutor, "Ship=SH.IH.P")
-    statuses = simulate(only: [], () => tasks.map_index(2, i => {
-      if i == 0 {
-        tutor.delete("/words/ship").status()
-      } else {
-        put_lesson(tutor, "a", skills("ship")).status()
-      }
-    }))
-
-    expect statuses == [204, 400] or statuses == [409, 200]
   })
 }
 
@@ -394,7 +264,7 @@ fn set_up_student(name: Str) -> Customer {
   add_ship_course(head)
   _ = head.put("/suffix-rules/drop_e", `{"suffixes":["-ing"]}`)
   set_patterns(head, "-s=S,Z")
-  _ = head.put("/suffix-sounds/-s", s_setting)
+  _ = head.put("/suffix-sounds/-s", `{"after":{"P":"S","T":"S"},"otherwise":"Z"}`)
   teach(head, student, "ip")
   _ = student.get("/students/{student.id}/lessons")
   _ = check(student, "{name} has a ship", student.id)
@@ -546,105 +416,6 @@ test "the course's routes refuse a spelling that has a break" with scenarios {
   })
 }
 
-const s_setting = `{"after":{"P":"S","T":"S"},"otherwise":"Z"}`
-
-test "suffix settings survive a restart, and can be replaced and deleted" with scenarios {
-  with_server(() => {
-    (tutor, ann) = (log_in("head"), sign_up("ann"))
-    add_sample_without_settings(tutor)
-    expect tutor.get("/suffix-sounds").body == `{"items":[]}`
-    expect tutor.put("/suffix-sounds/-S", `{"after":{"B":"Z"},"otherwise":"S"}`).body
-      == `{"suffix":"-s","after":{"B":"Z"},"otherwise":"S"}`
-    add_sample_settings(tutor)
-
-    expect ann.get("/suffix-sounds").status() == 403
-    expect ann.put("/suffix-sounds/-s", s_setting).status() == 403
-    expect ann.delete("/suffix-sounds/-s").status() == 403
-
-    kill()
-    start([])
-    ed = `{"suffix":"-ed","after":{"T":"IH D","D":"IH D","P":"T","K":"T","F":"T","S":"T","SH":"T","CH":"T","TH":"T"},"otherwise":"D"}`
-    s = `{"suffix":"-s","after":{"P":"S","T":"S","K":"S","F":"S","TH":"S"},"otherwise":"Z"}`
-    expect tutor.get("/suffix-sounds").json_at("items") == "[{ed},{s}]"
-
-    expect tutor.delete("/suffix-sounds/-s").status() == 204
-    for suffix in ["-s", "ed", "-"] {
-      expect tutor.delete("/suffix-sounds/{suffix}").status() == 404
-    }
-
-    expect tutor.get("/suffix-sounds").json_at("items") == "[{ed}]"
-  })
-}
-
-fn setting_with_keys(count: Size) -> Text {
-  `{"after":{` + List.filled_by(count, i => "\"K{i}\":\"S\"").join(",") + `},"otherwise":"Z"}`
-}
-
-test "a bad suffix setting changes nothing" with scenarios {
-  with_server(() => {
-    tutor = log_in("head")
-    add_sample_course(tutor)
-    before = tutor.get("/suffix-sounds").body
-
-    for (suffix, said) in [("-ly", "L IY"), ("sh", "SH"), ("-", "S"), ("-abcdefghi", "S")] {
-      body = `{"after":{},"otherwise":"` + said + `"}`
-      expect tutor.put("/suffix-sounds/{suffix}", body).status() == 400
-    }
-
-    for bad in [
-      `{"after":{},"otherwise":"IH Z"}`,
-      `{"after":{},"otherwise":""}`,
-      `{"after":{"T":"S","S":"IH Z"},"otherwise":"Z"}`,
-      `{"after":{"K S":"S"},"otherwise":"Z"}`,
-      `{"after":{"":"S"},"otherwise":"Z"}`,
-      `{"after":{"T":"S","T":"Z"},"otherwise":"Z"}`,
-      `{"after":{}}`,
-      `{"otherwise":"Z"}`,
-    ] {
-      expect tutor.put("/suffix-sounds/-s", bad).status() == 400
-    }
-
-    expect tutor.put("/suffix-sounds/-s", setting_with_keys(101)).status() == 400
-    expect post_patterns(tutor, "-s=S").status() == 409
-    expect tutor.delete("/patterns/-s").status() == 409
-    expect tutor.get("/suffix-sounds").body == before
-
-    expect tutor.put("/suffix-sounds/-s", setting_with_keys(100)).status() == 200
-    expect tutor.put("/suffix-sounds/-s", setting_with_keys(0)).status() == 200
-  })
-}
-
-test "a suffix keeps the sounds that its setting uses, though no lesson teaches them"
-    with scenarios {
-  with_server(() => {
-    tutor = log_in("head")
-    set_patterns(tutor, "-s=S,Z,IH.Z")
-    expect tutor.put("/suffix-sounds/-s", s_setting).status() == 200
-    for left in ["-s=S,IH.Z", "-s=Z,IH.Z"] { expect post_patterns(tutor, left).status() == 409 }
-    expect tutor.delete("/patterns/-s").status() == 409
-    expect post_patterns(tutor, "-s=S,Z").status() == 200
-    _ = tutor.delete("/suffix-sounds/-s")
-    expect tutor.delete("/patterns/-s").status() == 204
-  })
-}
-
-test "when one tutor deletes a suffix as another sets its sounds, only one succeeds"
-    with scenarios {
-  with_server(() => {
-    tutor = log_in("head")
-    set_patterns(tutor, "-s=S,Z")
-    statuses = simulate(only: [], () => tasks.map_index(2, i => {
-      if i == 0 {
-        tutor.delete("/patterns/-s").status()
-      } else {
-        tutor.put("/suffix-sounds/-s", s_setting).status()
-      }
-    }))
-
-    expect statuses == [204, 400] or statuses == [409, 200]
-  })
-}
-
 test "a suffix with no setting is drafted with each of its sounds" with scenarios {
   with_server(() => {
     tutor = log_in("head")
@@ -709,7 +480,7 @@ test "a drafted word stays unknown until a tutor lists it" with scenarios {
       == `{"unknown":[{"spelling":"zed","count":1,"drafts":[]}],"ready":[]}`
 
     // This goes against "ducks", which is listed now.
-    expect tutor.put("/suffix-sounds/-s", setting_with_keys(0)).status() == 200
+    expect tutor.put("/suffix-sounds/-s", `{"after":{},"otherwise":"Z"}`).status() == 200
     expect check(ann, passage).body == after.body
   })
 }
