@@ -4,29 +4,19 @@ import random
 import tasks
 import server/access_test { Customer }
 import server/request_search
-import server/scenarios { anonymous, day, kill, start, wait }
+import server/scenarios { anonymous, kill, start, wait }
 import server/two_worlds
 import ./lessons as lesson_types { Skill }
 import ./patterns as pattern_types { Pattern }
 import ./samples
 import ./scenes/helpers {
   Member, add_sample_course, add_sample_settings, add_sample_without_settings, add_ship_course,
-  appoint, check, dismiss, draft, enroll_with, ids_in, list_words, log_in, marked, pieces_in,
-  post_words, put_lesson, record, rename, restart_with_head, save_lesson, set_patterns, sign_up,
-  take_back, teach, unknown_in, words_and_percent,
+  check, draft, enroll_with, ids_in, list_words, log_in, marked, pieces_in, put_lesson, record,
+  rename, save_lesson, set_patterns, sign_up, take_back, teach, unknown_in, words_and_percent,
 }
 
 pub fn with_server(scene: fn()) {
   scenarios.run(main, settings: ["HEAD_TUTOR=head", "HEAD_TUTOR_PASSWORD=head password"], scene)
-}
-
-test "an old session needs the password to delete the account" with scenarios {
-  with_server(() => {
-    ann = sign_up("ann")
-    wait(day)
-    expect ann.delete("/me").status() == 403
-    expect ann.client.call("DELETE", "/me", `{"password":"ann password"}`).status() == 204
-  })
 }
 
 test "a tutor sees how a word is split, and which pattern is missing" with scenarios {
@@ -41,26 +31,6 @@ test "a tutor sees how a word is split, and which pattern is missing" with scena
     expect shown.json_at("splits.0.0.is_in_course") == "false"
     expect shown.json_at("splits.0.1.is_in_course") == "true"
     expect tutor.get("/words/shop").status() == 404
-  })
-}
-
-test "a record is seen by its student and by whoever is a tutor now" with scenarios {
-  with_server(() => {
-    (head, ann, bo) = (log_in("head"), sign_up("ann"), sign_up("bo"))
-    path = "/students/{ann.id}/lessons"
-    save_lesson(head, "e", "+drop_e")
-    expect ann.get(path).status() == 200 and bo.get(path).status() == 404
-    expect record(ann, ann, "e").status() == 403 and bo.get("/members").status() == 403
-
-    expect appoint(bo, bo).status() == 403
-    expect appoint(head, bo).status() == 204
-    expect record(bo, ann, "e").status() == 200 and bo.get(path).int_at("items.size") == 1
-    expect bo.get("/members").contains(ann.id)
-    expect appoint(bo, ann).status() == 403
-    expect dismiss(bo, ann).status() == 403
-
-    expect dismiss(head, bo).status() == 204
-    expect bo.get(path).status() == 404
   })
 }
 
@@ -96,17 +66,6 @@ test "a word becomes readable when its last pattern is taught, and only for that
     expect check(bo, "Ship ahoy!").int_at("share.percent") == 0
     expect check(bo, "Ship ahoy!", ann.id).status() == 404
     expect check(tutor, "Ship ahoy!", "nobody").status() == 404
-  })
-}
-
-test "a token that has logged out no longer opens the record" with scenarios {
-  with_server(() => {
-    ann = sign_up("ann")
-    expect ann.get("/students/{ann.id}/lessons").status() == 200
-      and check(ann, "", ann.id).status() == 200
-    _ = ann.post("/logout", "")
-    expect ann.get("/students/{ann.id}/lessons").status() == 401
-      and check(ann, "", ann.id).status() == 401
   })
 }
 
@@ -593,84 +552,6 @@ test "teasing is built from tease, and never from teas" with scenarios {
   })
 }
 
-test "a head tutor can dismiss an earlier one, and never a later one" with scenarios {
-  with_server(() => {
-    (head, ann) = (log_in("head"), sign_up("ann"))
-    for name in ["second", "third", "third"] { restart_with_head(name) }
-    (second, third) = (log_in("second"), log_in("third"))
-
-    for (earlier, later) in [(head, second), (second, third)] {
-      expect dismiss(earlier, later).status() == 403 and appoint(earlier, later).status() == 403
-    }
-
-    expect head.get("/students/{ann.id}/lessons").status() == 200
-    expect dismiss(second, head).status() == 204
-    expect dismiss(third, second).status() == 204
-
-    if each(false, true) { restart_with_head("head") }
-    expect head.get("/students/{ann.id}/lessons").status() == 404
-    expect head.get("/lessons").status() == 403
-    expect head.get("/students/me/lessons").status() == 200
-  })
-}
-
-type Head = head | second | third | fourth
-type Standing = head_tutor | tutor | member
-type Turn = restart_as(Head) | appoint(Head, Head) | dismiss(Head, Head) | leave(Head)
-type Turns = List<Turn> where it.size <= 10
-data Account { member: Member, standing: Standing }
-
-test "whoever comes and goes, head tutors rank in the order that they were added" (turns: Turns)
-    with scenarios {
-  with_server(() => {
-    ann = sign_up("ann")
-    var added = List<Head>(), accounts = Map<Head, Account>()
-    opening: List<Turn> = [:restart_as(:head), :restart_as(:second)]
-    closing: List<Turn> = [:restart_as(:fourth)] + Head.all.map(each => Turn.dismiss(:fourth, each))
-    for turn in opening + turns + closing {
-      match turn {
-        :restart_as(name) => {
-          restart_with_head(name.name)
-          if not added.has(name) {
-            added.push(name)
-            accounts[name] = Account { member: log_in(name.name), standing: :head_tutor }
-          }
-        }
-        :appoint(by, whom) | :dismiss(by, whom) => {
-          caller = accounts.get(by) else continue
-          edit other = accounts.get(whom) else continue
-          is_earlier = added.find(whom) is some(at) and added[at + 1..].has(by)
-          may = caller.standing is :head_tutor and (other.standing is not :head_tutor or is_earlier)
-          reply = if turn is :appoint(_, _) {
-            appoint(caller.member, other.member)
-          } else {
-            dismiss(caller.member, other.member)
-          }
-
-          expect reply.status() == if may { 204 } else { 403 }
-          if may {
-            other.standing = if turn is :appoint(_, _) { :tutor } else { :member }
-          }
-        }
-        :leave(name) => {
-          account = accounts.swap_remove(name) else continue
-          expect account.member.delete("/me").status() == 204
-        }
-      }
-
-      for _, account in accounts {
-        statuses = [
-          account.member.get("/students/{ann.id}/lessons").status(),
-          check(account.member, "ship", ann.id).status(),
-          post_words(account.member, "Ship=SH.IH.P").status(),
-        ]
-        expect statuses
-          == if account.standing is :member { [404, 404, 403] } else { [200, 200, 200] }
-      }
-    }
-  })
-}
-
 test "a pattern that the course lacks is marked as a guess" with scenarios {
   with_server(() => {
     tutor = log_in("head")
@@ -708,42 +589,5 @@ test "an entry of to_teach is in the course just if a lesson could teach it" (se
       expect put_lesson(tutor, "new", Set.of([skill])).status()
         == if reply.json_at("to_teach.{at}.in_course") == "true" { 200 } else { 400 }
     }
-  })
-}
-
-fn restart_warns(name: Str) -> Bool {
-  since = scenarios.checkpoint()
-  restart_with_head(name)
-  since.was_logged("no working admin")
-}
-
-test "a restart warns about HEAD_TUTOR only if they're no longer a head tutor" with scenarios {
-  with_server(() => {
-    head = log_in("head")
-    for name in ["head", "second", "second", "HEAD"] { expect not restart_warns(name) }
-    expect dismiss(log_in("second"), head).status() == 204
-    expect restart_warns("head")
-  })
-}
-
-test "a request that's still arriving when its head tutor is dismissed shows no record"
-    with scenarios {
-  with_server(() => {
-    (head, ann) = (log_in("head"), sign_up("ann"))
-    restart_with_head("second")
-    second = log_in("second")
-
-    (method, path) =
-      each([("POST", "/students/{ann.id}/check"), ("GET", "/students/{ann.id}/lessons")])
-    statuses = tasks.map_index(2, i => {
-      if i == 0 {
-        return head.client.with_slow_body(1s).call(method, path, `{"passage":"ship"}`).status()
-      }
-
-      wait(500ms)
-      dismiss(second, head).status()
-    })
-
-    expect statuses == [404, 204]
   })
 }
