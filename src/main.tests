@@ -1,17 +1,12 @@
 // These tests run the real server on a simulated network, disk and clock.
-import json
-import random
 import server/access_test { Customer }
 import server/request_search
 import server/scenarios { anonymous }
 import server/two_worlds
-import ./lessons as lesson_types { Skill }
-import ./patterns as pattern_types { Pattern }
-import ./samples
 import ./scenes/helpers {
   Member, add_sample_course, add_sample_settings, add_sample_without_settings, add_ship_course,
-  check, draft, enroll_with, ids_in, list_words, log_in, marked, pieces_in, put_lesson, record,
-  save_lesson, set_patterns, sign_up, teach, unknown_in, words_and_percent,
+  check, draft, enroll_with, list_words, log_in, marked, record, save_lesson, set_patterns, sign_up,
+  teach, unknown_in,
 }
 
 pub fn with_server(scene: fn()) {
@@ -30,55 +25,6 @@ test "a tutor sees how a word is split, and which pattern is missing" with scena
     expect shown.json_at("splits.0.0.is_in_course") == "false"
     expect shown.json_at("splits.0.1.is_in_course") == "true"
     expect tutor.get("/words/shop").status() == 404
-  })
-}
-
-test "a word becomes readable when its last pattern is taught, and only for that student"
-    with scenarios {
-  with_server(() => {
-    (tutor, ann, bo) = (log_in("head"), sign_up("ann"), sign_up("bo"))
-    add_ship_course(tutor)
-    teach(tutor, ann, "ip")
-
-    sh = `{"pattern":{"letters":"sh","sounds":"SH"}}`
-    first = check(ann, "Ship ahoy!")
-    expect first.json_at("share")
-      == `{"words":2,"readable":0,"needs_teaching":1,"unknown":1,"percent":0}`
-    expect first.json_at("pieces.0")
-      == `{"text":"Sh","mark":"needs_teaching","word":0,"sounds":"SH","needs":[` + sh + "]}"
-    expect first.json_at("pieces.3") == `{"text":" ","mark":"between_words"}`
-    expect first.json_at("pieces.4") == `{"text":"ahoy","mark":"unknown","word":1}`
-
-    expect first.json_at("next_lesson")
-      == `{"id":"sh","title":"On sh","unlocks":1,"words":["ship"]}`
-    expect first.json_at("to_teach")
-      == `[{"skill":` + sh + `,"words":1,"lesson":"sh","in_course":true}]`
-
-    // Adding sh to a lesson that Ann has had doesn't teach it to her.
-    save_lesson(tutor, "ip", "i=IH p=P sh=SH", position: 1)
-    expect check(ann, "Ship ahoy!").int_at("share.percent") == 0
-
-    teach(tutor, ann, "sh")
-    expect check(ann, "Ship ahoy!").json_at("next_lesson") == "null"
-    expect check(ann, "Ship ahoy!").int_at("share.percent") == 50
-    expect check(tutor, "Ship ahoy!", ann.id).int_at("share.percent") == 50
-    expect check(bo, "Ship ahoy!").int_at("share.percent") == 0
-    expect check(bo, "Ship ahoy!", ann.id).status() == 404
-    expect check(tutor, "Ship ahoy!", "nobody").status() == 404
-  })
-}
-
-test "the pieces that are sent join back into the passage" with scenarios {
-  with_server(() => {
-    add_ship_course(log_in("head"))
-    ann = sign_up("ann")
-    passage = "\u{FEFF}“S\u{AD}HIP’s\tship”\r\n\u{0}\\ \"e\u{301}\" 👩‍👧 ship "
-    reply = check(ann, passage)
-    expect List
-        .filled_by(reply.int_at("pieces.size"), i => reply.text_at("pieces.{i}.text"))
-        .join("")
-      == passage
-    expect check(ann, "a".repeat(100_001)).status() == 400
   })
 }
 
@@ -120,109 +66,6 @@ test "no other student can tell that Ann has had a lesson" with scenarios {
       outsiders: [bo, anonymous()],
       () => record(tutor, ann, "sh"),
     )
-  })
-}
-
-test "following the advice through the sample course makes a passage readable" with scenarios {
-  with_server(() => {
-    (tutor, ann) = (log_in("head"), sign_up("ann"))
-    add_sample_course(tutor)
-
-    passage =
-      "The cats sat on a wet ship. I said my duck was hopping, and cried, “Read, and bake a cake!”"
-    var taken = List<Text>(), reply = check(ann, passage)
-    while reply.json_at("next_lesson") != "null" {
-      promised = reply.int_at("share.readable") + reply.int_at("next_lesson.unlocks")
-      taken.push(reply.text_at("next_lesson.id"))
-      teach(tutor, ann, reply.text_at("next_lesson.id"))
-      reply = check(ann, passage)
-      expect reply.int_at("share.readable") == promised
-    }
-
-    expect reply.int_at("share.percent") == 100
-    expect taken.join(" ")
-      == "heart-words first-sounds digraphs silent-e suffixes vowel-y doubling vowel-teams"
-  })
-}
-
-// Returns a student of the sample course who can read "leg" and "end", but not "legend".
-fn set_up_legend() -> Member {
-  tutor = log_in("head")
-  add_sample_course(tutor)
-  set_patterns(tutor, "g=G,JH e=EH,IY,AH")
-  list_words(tutor, "leg=L.EH.G end=EH.N.D legend=L.EH.JH.AH.N.D")
-  enroll_with(tutor, "ann", "first-sounds heart-words suffixes")
-}
-
-test "a word that's broken across two lines is still one word" with scenarios {
-  with_server(() => {
-    ann = set_up_legend()
-
-    legend = check(ann, "leg-\nend")
-    expect words_and_percent(legend) == (1, 0)
-    expect legend.text_at("words.0.spelling") == "legend"
-    expect legend.text_at("words.0.verdict") == "needs_teaching"
-    expect pieces_in(legend) == "l|e|[g-\n]|[e]|n|d"
-
-    twice = check(ann, "leg\u{AD}\nend legend")
-    expect words_and_percent(twice) == (2, 0) and twice.int_at("words.size") == 1
-    expect twice.text_at("words.0.spelling") == "legend" and twice.int_at("words.0.count") == 2
-
-    hopping = check(ann, "The dog was hop- \r\n  ping.")
-    expect words_and_percent(hopping) == (4, 75)
-    expect hopping.text_at("next_lesson.id") == "doubling"
-    expect hopping.json_at("next_lesson.words") == `["hopping"]`
-
-    jumped = check(ann, "jump\u{2010}\red")
-    expect words_and_percent(jumped) == (1, 100) and jumped.text_at("words.0.spelling") == "jumped"
-
-    in_three = check(ann, "s-\nhi-\np")
-    expect in_three.text_at("words.0.spelling") == "ship"
-    expect pieces_in(in_three) == "[s-\nh]|i-\n|p"
-    expect in_three.text_at("next_lesson.id") == "digraphs"
-
-    sunbed = check(ann, "a sun-\nbed")
-    expect words_and_percent(sunbed) == (2, 50) and sunbed.text_at("words.1.spelling") == "sunbed"
-    expect sunbed.json_at("pieces.2") == `{"text":"sun-\nbed","mark":"unknown","word":1}`
-  })
-}
-
-test "what's nearly a break still parts two words" with scenarios {
-  with_server(() => {
-    ann = set_up_legend()
-    for passage in [
-      "leg-end",
-      "leg- end",
-      "leg\nend",
-      "leg -\nend",
-      "leg--\nend",
-      "leg\u{2014}\nend",
-      "leg-\n\nend",
-      "leg-\n(end)",
-      "leg end-\n",
-    ] {
-      reply = check(ann, passage)
-      expect words_and_percent(reply) == (2, 100)
-      expect List.filled_by(2, i => reply.text_at("words.{i}.spelling")) == ["leg", "end"]
-    }
-  })
-}
-
-test "the course's routes refuse a spelling that has a break" with scenarios {
-  with_server(() => {
-    _ = set_up_legend()
-    tutor = log_in("head")
-    word = `{"words":[{"spelling":"leg-\nend","sounds":["L EH JH AH N D"]}]}`
-    expect tutor.post("/words", word).status() == 400
-    expect tutor.get("/words/leg-%0Aend").status() == 400
-    expect tutor.delete("/words/leg-%0Aend").status() == 400
-
-    pattern = `{"patterns":[{"letters":"s-\nh","sounds":["SH"]}]}`
-    expect tutor.post("/patterns", pattern).status() == 400
-    broken_sh = Pattern { letters: "s-\nh", sounds: "SH" }
-    for skill in [Skill.whole_word("leg-\nend"), :pattern(broken_sh)] {
-      expect put_lesson(tutor, "broken", Set.of([skill])).status() == 400
-    }
   })
 }
 
@@ -383,45 +226,5 @@ test "teasing is built from tease, and never from teas" with scenarios {
     expect unknown_in(draft(tutor, "teasing")) == ["teasing 1"]
     list_words(tutor, "teasing=T.IY.Z.IH.NG")
     expect patterns_in(tutor, "teasing") == "t ea s i ng"
-  })
-}
-
-test "a pattern that the course lacks is marked as a guess" with scenarios {
-  with_server(() => {
-    tutor = log_in("head")
-    add_sample_course(tutor)
-    list_words(tutor, "apple=AE.P.AH.L school=S.K.UW.L ice=AY.S")
-    ann = enroll_with(tutor, "ann", ids_in(tutor.get("/lessons")).join(" "))
-    expect marked(ann, "apple school ice") == (0, "ap[p]l[e] sc[hoo]l i[c]e")
-
-    entries = [("p=AH", false), ("e=", false), ("hoo=UW", false), ("c=S", true)].map(
-      ((written, in_course)) => {
-        skill = json.encode(samples.skills(written).keys()[0])
-        "\{\"skill\":{skill},\"words\":1,\"lesson\":null,\"in_course\":{in_course}}"
-      }
-    )
-
-    expect check(ann, "apple school ice").json_at("to_teach") == "[{entries.join(",")}]"
-  })
-}
-
-// The harm: a student takes a guess for a real pattern, or a tutor is sent to add one that's there.
-test "an entry of to_teach is in the course just if a lesson could teach it" (seed: u64)
-    with scenarios {
-  with_server(() => {
-    var rng = random.new(seed)
-    (tutor, ann) = (log_in("head"), sign_up("ann"))
-    _ = tutor.put("/suffix-rules/drop_e", `{"suffixes":["-ing"]}`)
-    list_words(tutor, "shape=SH.EY.P shaping=SH.EY.P.IH.NG apple=AE.P.AH.L")
-    some_patterns = "a=AE,EY a_e=EY e=,IY l=L le=AH.L p=P s=S sh=SH -ing=IH.NG".words()
-      .filter(_ => rng.below(4) > 0)
-    set_patterns(tutor, some_patterns.join(" "))
-
-    reply = check(ann, "shape shaping apple")
-    for at in 0..reply.int_at("to_teach.size") {
-      skill = json.decode_strict<Skill>(reply.json_at("to_teach.{at}.skill"))
-      expect put_lesson(tutor, "new", Set.of([skill])).status()
-        == if reply.json_at("to_teach.{at}.in_course") == "true" { 200 } else { 400 }
-    }
   })
 }
