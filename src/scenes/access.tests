@@ -91,6 +91,24 @@ test "a head tutor can dismiss an earlier one, and never a later one" {
   })
 }
 
+test "a tutor stays one when the head tutor who appointed them is dismissed" {
+  with_server(() => {
+    (head, ann, bo) = (log_in("head"), sign_up("ann"), sign_up("bo"))
+    expect appoint(head, bo).status() == 204
+    restart_with_head("second")
+    second = log_in("second")
+    expect dismiss(second, head).status() == 204
+
+    listed = second.get("/members")
+    standings = List.filled_by(listed.int_at("items.size"), i => {
+      "{listed.text_at("items.{i}.name")} {listed.json_at("items.{i}.is_tutor")}"
+    })
+
+    expect standings.sorted() == ["ann false", "bo true", "head false", "second true"]
+    expect bo.get("/students/{ann.id}/lessons").status() == 200
+  })
+}
+
 fn restart_warns(name: Str) -> Bool {
   since = scenarios.checkpoint()
   restart_with_head(name)

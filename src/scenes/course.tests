@@ -4,7 +4,8 @@ import server/scenarios { kill, start }
 import /src/main { with_server }
 import /src/samples { skills }
 import ./helpers {
-  list_words, log_in, post_patterns, post_words, put_lesson, save_lesson, set_patterns, sign_up,
+  add_sample_course, enroll_with, ids_in, list_words, log_in, marked, post_patterns, post_words,
+  put_lesson, save_lesson, set_patterns, sign_up,
 }
 
 with scenarios
@@ -70,6 +71,34 @@ test "patterns are saved, listed and deleted" {
   })
 }
 
+test "a batch that names the same letters twice saves nothing" {
+  with_server(() => {
+    tutor = log_in("head")
+    add_sample_course(tutor)
+    before = tutor.get("/patterns").body
+    reply = post_patterns(tutor, "WH=W wh=HH")
+    expect reply.status() == 400 and reply.text_at("field") == "patterns[1].letters"
+    expect tutor.get("/patterns").body == before
+  })
+}
+
+test "the pages of patterns join into the whole list" {
+  with_server(() => {
+    tutor = log_in("head")
+    add_sample_course(tutor)
+    first = tutor.get("/patterns?limit=20")
+    second = tutor.get("/patterns?limit=20&from={first.text_at("next")}")
+    third = tutor.get("/patterns?limit=20&from={second.text_at("next")}")
+    expect third.json_at("next") == "null"
+
+    pages = [first, second, third]
+    expect pages.map(page => page.int_at("items.size")) == [20, 20, 4]
+    items = pages.map(page => copy page.json_at("items").trim_prefix("[").trim_suffix("]"))
+    expect "[{items.join(",")}]" == tutor.get("/patterns").json_at("items")
+    for limit in [0, 501] { expect tutor.get("/patterns?limit={limit}").status() == 400 }
+  })
+}
+
 test "a suffix rule is used for the suffixes that a tutor gives it" {
   with_server(() => {
     tutor = log_in("head")
@@ -100,9 +129,21 @@ test "lessons are listed in order, and can be moved and deleted" {
 
     expect tutor.delete("/lessons/d").status() == 204
     expect tutor.delete("/lessons/d").status() == 404
-    listed = tutor.get("/lessons")
-    expect List.filled_by(listed.int_at("items.size"), i => listed.text_at("items.{i}.id"))
-      == ["a", "b", "c"]
+    expect ids_in(tutor.get("/lessons")) == ["a", "b", "c"]
+  })
+}
+
+test "a lesson's skills and a rule's suffixes are each kept once, whatever their case" {
+  with_server(() => {
+    tutor = log_in("head")
+    add_sample_course(tutor)
+    expect put_lesson(tutor, "review", skills("SH=SH The sh=SH the")).json_at("teaches")
+      == `[{"pattern":{"letters":"sh","sounds":"SH"}},{"whole_word":"the"}]`
+    doubling = tutor.put("/suffix-rules/double_consonant", `{"suffixes":["-ED","-ed"]}`)
+    expect doubling.json_at("suffixes") == `["-ed"]`
+
+    ann = enroll_with(tutor, "ann", ids_in(tutor.get("/lessons")).join(" "))
+    expect marked(ann, "hopped hopping") == (50, "hopped hop[p]ing")
   })
 }
 

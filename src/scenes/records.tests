@@ -43,6 +43,48 @@ test "a record is in the order that the lessons were taught" {
   })
 }
 
+test "a lesson that's recorded again moves to the end of the record" {
+  with_server(() => {
+    (tutor, ann) = (log_in("head"), sign_up("ann"))
+    add_sample_course(tutor)
+    for lesson in ["first-sounds", "heart-words", "first-sounds"] {
+      teach(tutor, ann, lesson)
+      wait(1m)
+    }
+
+    listed = ann.get("/students/me/lessons")
+    expect ids_in(listed) == ["heart-words", "first-sounds"]
+    expect listed.int_at("items.0.taught.size") == 7 and listed.int_at("items.1.taught.size") == 25
+  })
+}
+
+test "taking a lesson back leaves what another lesson taught" {
+  with_server(() => {
+    tutor = log_in("head")
+    add_sample_course(tutor)
+    save_lesson(tutor, "sh", "sh=SH")
+    ann = enroll_with(tutor, "ann", "first-sounds digraphs sh")
+    expect take_back(tutor, ann, "digraphs").status() == 204
+
+    expect marked(ann, "ship duck") == (50, "ship du[ck]")
+    expect check(ann, "ship duck").json_at("next_lesson")
+      == `{"id":"digraphs","title":"Two letters, one sound","unlocks":1,"words":["duck"]}`
+  })
+}
+
+test "a tutor changes their own record, and nobody else's, by the name me" {
+  with_server(() => {
+    head = log_in("head")
+    add_sample_course(head)
+    expect head.put("/students/me/lessons/first-sounds").status() == 200
+    expect check(head, "cat").int_at("share.percent") == 100
+    expect check(sign_up("ann"), "cat").int_at("share.percent") == 0
+
+    expect head.delete("/students/me/lessons/first-sounds").status() == 204
+    expect check(head, "cat").int_at("share.percent") == 0
+  })
+}
+
 test "recording an edited lesson again keeps what was taken out of it" {
   with_server(() => {
     tutor = log_in("head")
@@ -99,8 +141,10 @@ test "a student's copy of a lesson can't grow past 200 items" {
 
     wait(1m)
     save_lesson(tutor, "long", spellings[1..].join(" "))
+    expect check(cy, "w200").text_at("next_lesson.id") == "long"
     expect record(tutor, cy, "long").status() == 409
     expect cy.get("/students/me/lessons").body == before
+    expect check(cy, "w200").int_at("share.percent") == 0
   })
 }
 

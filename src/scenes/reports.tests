@@ -7,7 +7,7 @@ import /src/main { with_server }
 import /src/samples
 import ./helpers {
   add_sample_course, add_ship_course, check, enroll_with, ids_in, list_words, log_in, marked,
-  put_lesson, save_lesson, set_patterns, sign_up, teach,
+  put_lesson, save_lesson, set_patterns, sign_up, teach, words_and_percent,
 }
 
 with scenarios
@@ -57,6 +57,27 @@ test "the pieces that are sent join back into the passage" {
         .join("")
       == passage
     expect check(ann, "a".repeat(100_001)).status() == 400
+  })
+}
+
+test "a symbol isn't a word" {
+  with_server(() => {
+    tutor = log_in("head")
+    add_sample_course(tutor)
+    ann = enroll_with(tutor, "ann", "first-sounds heart-words")
+    expect words_and_percent(check(ann, "a cat & a dog")) == (4, 100)
+  })
+}
+
+test "sounds are compared exactly, so AH0 isn't AH" {
+  with_server(() => {
+    tutor = log_in("head")
+    add_sample_course(tutor)
+    ann = enroll_with(tutor, "ann", "first-sounds heart-words")
+    list_words(tutor, "cup=K.AH0.P")
+    expect marked(ann, "cup") == (0, "c[u]p")
+    expect check(ann, "cup").json_at("to_teach")
+      == `[{"skill":{"pattern":{"letters":"u","sounds":"AH0"}},"words":1,"lesson":null,"in_course":false}]`
   })
 }
 
