@@ -13,7 +13,11 @@ pub type LessonId = Text
 
 pub type Title = Text where 1 <= it.char_count() <= 200, "must have 1 to 200 characters"
 pub type Position = Int where 0 <= it <= 1_000_000
-pub type Skills = List<Skill> where it.size <= 200, "must have at most 200 items"
+
+// The limit for a lesson, and for a student's copy of one, so that any lesson can be recorded.
+// A message has to be a literal, so the one below and one in `State.rules` spell it out.
+pub const max_skills = 200
+pub type Skills = List<Skill> where it.size <= max_skills, "must have at most 200 items"
 
 pub data Lesson { title: Title, position: Position, teaches: Skills }
 

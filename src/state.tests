@@ -1,6 +1,6 @@
 // These tests break the rules in `State.rules` on purpose, which the routes never do.
 import ./course { Letters, RuleUse, SuffixSetting, Word }
-import ./lessons { Lesson }
+import ./lessons { Lesson, Skill }
 
 // Returns whether the rules let Ann make this edit, if she has this role.
 fn is_allowed(role: Int, before: State = State {}, make_edit: fn(edit State)) -> Bool {
