@@ -3,11 +3,8 @@ import error
 import server/http { SignedIn }
 import server/members { Members }
 import server/private_rows { Private, Reader }
-import ./lessons { LessonId, Skill, TaughtLesson }
-import ./report
+import ./lessons { Skill, TaughtLesson }
 import ./state { State, tutor_role }
-import ./verdict
-import ./advice
 
 // The right to see one student's record.
 pub check Student { reader: Reader }
@@ -41,11 +38,11 @@ pub fn Student.check_still_open(self, caller: SignedIn<Text>, now: Members) {
 }
 
 // What this student's record holds for that lesson. It depends on nobody else's rows.
-spec fn Student.recorded(self, state: State, lesson: Text) -> TaughtLesson? {
+pub spec fn Student.recorded(self, state: State, lesson: Text) -> TaughtLesson? {
   (try state.taught.row((@reader.owner, lesson))).read(@reader)
 }
 
-spec fn Student.was_taught(self, state: State, skill: Skill) -> Bool {
+pub spec fn Student.was_taught(self, state: State, skill: Skill) -> Bool {
   any id: Text {
     @recorded(state, id) is some(lesson) and lesson.skills.has(skill)
   }
@@ -61,7 +58,7 @@ pub fn Student.lessons_taught(self, state: State) -> List<(Text, TaughtLesson)> 
   state.taught.all().under(@id()).to_list().map((((_, id), stored)) => (id, @open(stored)))
 }
 
-fn Student.open(self, stored: Private<TaughtLesson>) -> TaughtLesson {
+pub fn Student.open(self, stored: Private<TaughtLesson>) -> TaughtLesson {
   stored.read(@reader) else panic("a row is kept under its owner's id")
 }
 
@@ -70,71 +67,6 @@ pub fn Student.skills(self, state: State) -> Set<Skill> {
   claim every skill: Skill { result.has(skill) == @was_taught(state, skill) }
 
   Set.of(@lessons_taught(state).flat_map(((_, lesson)) => lesson.skills))
-}
-
-// Adds what the lesson now teaches to the student's copy of it, and returns that copy.
-pub fn Student.record(self, edit state: State, id: Text, at: Moment) -> TaughtLesson {
-  claim succeeds == (old state).course.lessons.has(id)
-  claim identical(state.course, (old state).course)
-  claim state.taught.differs_only_at((old state).taught, (@id(), id))
-  claim if succeeds { @recorded(state, id) == result and result.at == at }
-  claim if state.course.lessons.row(id) is some(lesson) {
-    every skill: Skill {
-      @was_taught(state, skill) == (@was_taught(old state, skill) or lesson.teaches.has(skill))
-    }
-  }
-
-  lesson = error.found(state.course.lessons.get(id))
-  key: (Text, Text) = (@id(), id)
-  taught = match state.taught.get(key) {
-    some(stored) => lesson.taught_at(at, had: @open(stored).skills)
-    none => lesson.taught_at(at)
-  }
-
-  state.taught.put(key, Private(@id(), taught))
-  taught
-}
-
-// Nothing calls this. It proves that once the next lesson is recorded, the student can read each
-// word that it promised, and each that they could read before.
-pub fn the_next_lesson_keeps_its_promise(
-  edit state: State,
-  student: Student,
-  passage: Str,
-  at: Moment,
-  place: Size,
-) -> Bool {
-  claim succeeds and result
-
-  known = student.skills(state)
-  before = report.assess(state.course, known, passage)
-  next = before.next_lesson else return true
-  word = before.words.get(place) else return true
-  if word.verdict is not :readable and not next.words.has(word.spelling) { return true }
-  lesson = state.course.lessons.get(next.id) else return false
-  split_word = verdict.look_up(state.course, word.spelling)
-
-  _ = student.record(edit state, next.id, at)
-  after = student.skills(state)
-  proof advice.the_listed_words_are_the_new_ones(
-    next, lesson, before.words, place, split_word, known, after,
-  )
-  split_word.verdict(after) is :readable
-}
-
-// Nothing calls this. It proves that a rename neither gives a student a skill nor takes one away.
-pub fn a_rename_keeps_skills(
-  edit state: State,
-  old_id: LessonId,
-  new_id: LessonId,
-  student: Student,
-  skill: Skill,
-) -> Bool {
-  claim if succeeds { result }
-
-  had_it = student.skills(state).has(skill)
-  state.rename_lesson(old_id, new_id)
-  student.skills(state).has(skill) == had_it
 }
 
 // All that a caller can learn by asking for a record.

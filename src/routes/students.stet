@@ -6,6 +6,7 @@ import server/members
 import server/verbs { Verbs }
 import /src/access
 import /src/lessons { LessonId, Skill, TaughtLesson }
+import /src/records
 import /src/state { database, State, tutor_role }
 import ./paging { Listed, Wanted }
 
@@ -63,15 +64,14 @@ fn record(tutor: Staff<Text>, request: Request, student: Str, lesson: LessonId) 
   allowed = access.student_for(http.caller_of_staff(tutor), student)
   database.write(request, tutor, (state, tx) => {
     _ = error.found(tx.members.get(allowed.id()))
-    http.json_of(200, view(lesson, allowed.record(edit state, lesson, tx.now)))
+    http.json_of(200, view(lesson, records.record(edit state, allowed, lesson, tx.now)))
   })
 }
 
 fn take_back(tutor: Staff<Text>, request: Request, student: Str, lesson: LessonId) -> Response {
-  database.write(request, tutor, (state, tx) => {
-    key: (Text, Text) = (access.id_for(tx.user_id, student), lesson)
-    if not state.taught.has(key) { fail error.not_found() }
-    state.taught.remove(key)
+  allowed = access.student_for(http.caller_of_staff(tutor), student)
+  database.write(request, tutor, (state, _) => {
+    records.take_back(edit state, allowed, lesson)
     http.empty(204)
   })
 }
