@@ -1,16 +1,46 @@
-// Who may see what a student has been taught. Handlers look inside those rows only through here.
+// Who may see or change what a student has been taught. A handler reaches a record only by
+// `show_record` or `change_record`, and looks inside its rows only through here.
 import error
-import server/http { SignedIn }
-import server/members { Members }
+import server/http { Request, Response, SignedIn, Staff }
 import server/private_rows { Private, Reader }
+import server/saved_state { Tx }
 import ./lessons { Skill, TaughtLesson }
-import ./state { State, tutor_role }
+import ./state { database, State, tutor_role }
 
 // The right to see one student's record.
 pub check Student { reader: Reader }
 
+pub fn Student.id(self) -> Str { @reader.owner }
+
+// Returns what `look` finds out about the named student, if the caller may see it.
+pub inline fn show_record<T: Owned, E>(
+  caller: SignedIn<Text>,
+  named: Str,
+  look: fn(Student) -> T fails E,
+) -> T {
+  student = student_for(caller, named)
+  _ = error.found(database.members().get(student.id()))
+  found = look(student)
+
+  // The caller's role was read as their request began, and they may have been dismissed since.
+  is_still_tutor = database.members().get(caller.id) is some(member) and member.role >= tutor_role
+  if student.id() != caller.id and not is_still_tutor { fail error.not_found() }
+  found
+}
+
+// Saves a tutor's change to the named student's record, and returns its response.
+pub inline fn change_record(
+  tutor: Staff<Text>,
+  request: Request,
+  named: Str,
+  change: pure fn(Student, edit State, edit Tx) -> Response fails error.Error,
+) -> Response {
+  student = student_for(http.caller_of_staff(tutor), named)
+  database.write(request, tutor, (state, tx) => change(student, edit state, edit tx))
+}
+
 // In a path, "me" stands for the caller. Another student gets 404, as for an id that nobody has.
-pub fn student_for(caller: SignedIn<Text>, named: Str) -> Student {
+fn student_for(caller: SignedIn<Text>, named: Str) -> Student {
   claim if succeeds {
     result.reader.owner == caller.id or caller.role >= tutor_role
   }
@@ -27,14 +57,6 @@ pub fn student_for(caller: SignedIn<Text>, named: Str) -> Student {
 
 pub fn id_for(caller_id: Str, named: Str) -> Text {
   if named == "me" { caller_id } else { named }
-}
-
-pub fn Student.id(self) -> Str { @reader.owner }
-
-// The caller's role was read as their request began, and they may have been dismissed since.
-pub fn Student.check_still_open(self, caller: SignedIn<Text>, now: Members) {
-  is_tutor = now.get(caller.id) is some(member) and member.role >= tutor_role
-  if @id() != caller.id and not is_tutor { fail error.not_found() }
 }
 
 // What this student's record holds for that lesson. It depends on nobody else's rows.

@@ -53,15 +53,9 @@ fn check_passage(
     any report_for returned sent { sent == result }
   }
 
-  allowed = access.student_for(caller, student)
-  _ = error.found(database.members().get(allowed.id()))
-  checked = in_turn(
-    submitted.passage,
-    () => database.read(request, state => report_for(allowed, state, submitted.passage)),
-  )
-
-  allowed.check_still_open(caller, database.members())
-  checked
+  access.show_record(caller, student, allowed => in_turn(submitted.passage, () => {
+    database.read(request, state => report_for(allowed, state, submitted.passage))
+  }))
 }
 
 // The JSON is written inside the read, which shares the core, since it can outlast the CPU limit.

@@ -48,29 +48,22 @@ fn list_taught(caller: SignedIn<Text>, request: Request, student: Str) -> Record
     whose.id() == access.id_for(caller.id, student)
   }
 
-  allowed = access.student_for(caller, student)
-  _ = error.found(database.members().get(allowed.id()))
-  found = database.read(request, state => {
+  access.show_record(caller, student, allowed => database.read(request, state => {
     items = allowed.lessons_taught(state).map(((id, lesson)) => view(id, lesson))
     Record { items: items.sorted_by(item => item.at) }
-  })
-
-  allowed.check_still_open(caller, database.members())
-  found
+  }))
 }
 
 // Records that the student has had the lesson as it now stands, as well as any earlier version.
 fn record(tutor: Staff<Text>, request: Request, student: Str, lesson: LessonId) -> Response {
-  allowed = access.student_for(http.caller_of_staff(tutor), student)
-  database.write(request, tutor, (state, tx) => {
+  access.change_record(tutor, request, student, (allowed, state, tx) => {
     _ = error.found(tx.members.get(allowed.id()))
     http.json_of(200, view(lesson, records.record(edit state, allowed, lesson, tx.now)))
   })
 }
 
 fn take_back(tutor: Staff<Text>, request: Request, student: Str, lesson: LessonId) -> Response {
-  allowed = access.student_for(http.caller_of_staff(tutor), student)
-  database.write(request, tutor, (state, _) => {
+  access.change_record(tutor, request, student, (allowed, state, _) => {
     records.take_back(edit state, allowed, lesson)
     http.empty(204)
   })
