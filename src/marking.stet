@@ -2,7 +2,7 @@
 import json { Json }
 import ./align { Part }
 import ./lessons { Skill }
-import ./split
+import ./split_check
 import ./verdict { SplitWord }
 import ./writing
 
@@ -72,7 +72,7 @@ pub proof fn a_word_lines_up_with_its_split(
   pronunciation: Str,
 ) {
   require writing.spelling_of(writing.without_breaks(written)) == spelling,
-    split.is_faithful(parts, spelling, pronunciation)
+    split_check.is_faithful(parts, spelling, pronunciation)
   claim lines_up(written, parts)
 
   joining_keeps_the_count(parts)

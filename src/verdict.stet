@@ -5,6 +5,7 @@ import ./course { Course }
 import ./lessons { Skill }
 import ./patterns { SuffixRule }
 import ./split
+import ./split_check
 
 pub type Verdict = readable | needs_teaching | unknown
 pub Verdict is Json
@@ -17,7 +18,7 @@ pub fn look_up(course: Course, spelling: Str) -> SplitWord {
   claim match course.words.row(spelling) {
     some(word) => result.splits.size == word.pronunciations.size
       and every at, parts in result.splits {
-        split.is_faithful(parts, spelling, word.pronunciations[at])
+        split_check.is_faithful(parts, spelling, word.pronunciations[at])
       }
     none => result.splits.is_empty()
   }
@@ -148,7 +149,7 @@ pub proof fn no_letters_change_without_a_rule(
   parts: List<Part>,
   pronunciation: Text,
 ) {
-  require word.splits.has(parts), split.is_faithful(parts, word.spelling, pronunciation)
+  require word.splits.has(parts), split_check.is_faithful(parts, word.spelling, pronunciation)
   require word.verdict(known) is :readable, not known.has(:whole_word(word.spelling))
   require every rule: SuffixRule { not known.has(:suffix_rule(rule)) }
   claim every part in parts {
