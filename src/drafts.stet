@@ -1,11 +1,12 @@
 // Drafts entries for unknown words that are built from listed ones, for a tutor to read and list.
 import json { Json }
+import ./bases { Derivation }
 import ./course { Course, max_batch_bytes }
 import ./lessons { Skill }
 import ./patterns { SuffixRule }
 import ./report { Report, Tally }
 import ./sounds { Pronunciation }
-import ./split { Derivation }
+import ./split
 import ./writing { Spelling }
 
 const max_drafts = 8
@@ -123,7 +124,7 @@ fn drafts_for(course: Course, spelling: Str) -> List<Draft> {
 
   var drafts = List<Draft>()
   var can_drop_e = Map<(Spelling, Text), Bool>()  // for each base and its sounds, since it's slow
-  for entry in split.derivations(course, spelling).entry_list().sorted_by(entry => entry.key[..]) {
+  for entry in bases.derivations(course, spelling).entry_list().sorted_by(entry => entry.key[..]) {
     built = entry.value
     if goes_against_setting(course, built) or should_have_doubled(course, built) { continue }
     if built.rule == :drop_e
@@ -135,7 +136,7 @@ fn drafts_for(course: Course, spelling: Str) -> List<Draft> {
     }
 
     said = Pronunciation.of(entry.key) else continue
-    if split.derivation(course, spelling, said) != built {
+    if bases.derivation(course, spelling, said) != built {
       panic("a draft isn't built as its word would be")
     }
 
