@@ -122,35 +122,49 @@ fn ready_words(unknown: [UnknownWord]) -> List<ReadyWord> {
 fn drafts_for(course: Course, spelling: Str) -> List<Draft> {
   if writing.spelling_of(spelling) is none { return [] }
 
-  var drafts = List<Draft>()
-  var can_drop_e = Map<(Spelling, Text), Bool>()  // for each base and its sounds, since it's slow
+  var drafts = List<Draft>(), heard_e_cache = HeardECache()
   for entry in bases.derivations(course, spelling).entry_list().sorted_by(entry => entry.key[..]) {
-    built = entry.value
-    if goes_against_setting(course, built) or should_have_doubled(course, built) { continue }
-    if built.rule == :drop_e
-        and not can_drop_e.get_or_insert_by(
-          (built.base, built.base_sounds),
-          () => split.split_by(course, built) is not none,
-        ) {
-      continue
-    }
-
-    said = Pronunciation.of(entry.key) else continue
-    if bases.derivation(course, spelling, said) != built {
-      panic("a draft isn't built as its word would be")
-    }
-
-    drafts.push(Draft {
-      sounds: said,
-      base: built.base,
-      suffix: built.suffix.pattern.letters,
-      rule: built.rule,
-    })
-
+    if is_left_out(course, entry.value, edit heard_e_cache) { continue }
+    said = Pronunciation.of(entry.key) else continue  // It has more sounds than a word can.
+    drafts.push(checked_draft(course, spelling, said, entry.value))
     if drafts.size == max_drafts { break }
   }
 
   drafts
+}
+
+// A draft says how its word will be split once it's listed. So this searches again, as the splitter
+// will then, and panics rather than offer a draft that the two searches disagree on.
+fn checked_draft(
+  course: Course,
+  spelling: Str,
+  take said: Pronunciation,
+  built: Derivation,
+) -> Draft {
+  if bases.derivation(course, spelling, said) != built {
+    panic("a draft isn't built as its word would be")
+  }
+
+  Draft { sounds: said, base: built.base, suffix: built.suffix.pattern.letters, rule: built.rule }
+}
+
+fn is_left_out(course: Course, built: Derivation, edit cache: HeardECache) -> Bool {
+  goes_against_setting(course, built)
+    or should_have_doubled(course, built)
+    or drops_heard_e(course, built, edit cache)
+}
+
+// Whether a base's last e is heard, by the base's spelling and sounds. Finding out means splitting
+// the base, which is slow, and it's asked again for each of a suffix's sounds.
+type HeardECache = Map<(Spelling, Text), Bool>
+
+// Only a silent e is dropped, so "acming" isn't drafted from "acme".
+fn drops_heard_e(course: Course, built: Derivation, edit cache: HeardECache) -> Bool {
+  if built.rule != :drop_e { return false }
+  cache.get_or_insert_by(
+    (built.base, built.base_sounds),
+    () => split.split_by(course, built) is none,
+  )
 }
 
 fn goes_against_setting(course: Course, built: Derivation) -> Bool {

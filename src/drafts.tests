@@ -86,7 +86,7 @@ test "a draft has at most 48 letters and 48 sounds" {
   expect drafts_for(course, "{base}s").size == if letters == 47 and said == 47 { 1 } else { 0 }
 }
 
-// The ticket's definition, taken literally: list the word with these sounds, and read its split.
+// NOTES.md's definition, taken literally: list the word with these sounds, and read its split.
 fn modeled_draft(course: Course, spelling: Str, said: Str) -> Draft? {
   var listed = copy course
   listed.words.put(spelling, Word { pronunciations: [said] })
