@@ -6,12 +6,16 @@ const english = """
   sh=SH t=T th=DH x=K.S
   """
 
-fn split(spelling: Str, pronunciation: Str) -> Text {
-  course = course_with(english)
+fn split_with(patterns: Str, spelling: Str, pronunciation: Str) -> Text {
+  course = course_with(patterns)
   describe(course, align(course, spelling, pronunciation))
 }
 
-test split {
+fn split_english(spelling: Str, pronunciation: Str) -> Text {
+  split_with(english, spelling, pronunciation)
+}
+
+test split_english {
   "ship", "SH IH P"          => "sh=SH i=IH p=P"
   "mishap", "M IH S HH AE P" => "m=M i=IH s=S h=HH a=AE p=P"
   "box", "B AA K S"          => "b=B o=AA x=K.S"
@@ -25,6 +29,23 @@ test split {
   "thin", "TH IH N"          => "th=TH? i=IH n=N"
   "comb", "K OW M"           => "c=K o=OW? m=M b=?"
   "x", "EH K S"              => "x=EH.K.S?"
+}
+
+// The rows are settled by README.md's preferences, in their order, and then by NOTES.md's for ties.
+test split_with {
+  "x=K x=K.S", "ax", "AE K S"                   => "a=AE? x=K.S"
+  "s=S t=T r=R st=S.T", "str", "S T R"          => "st=S.T r=R"
+  "i=IH v=V ve=V er=ER r=ER", "iver", "IH V ER" => "i=IH v=V er=ER"
+  "a=EY a_e=EY s=S t=T te=T", "aste", "EY S T"  => "a=EY s=S te=T"
+  "s=S tr=T.R st=S.T r=R", "str", "S T R"       => "st=S.T r=R"
+  "a=EY te=T a_e=EY t=T", "ate", "EY T"         => "a=EY(a_e) t=T e=(a_e)"
+  "l= l=L", "ll", "L"                           => "l= l=L"
+  "l=L", "ll", "L"                              => "l=L l=?"
+  "n=N", "ano", "N N"                           => "a=? n=N o=N?"
+}
+
+fn course_of(all: [Pattern]) -> Course {
+  course_with(all.map(it => "{it.letters}={it.sounds.replace(" ", ".")}").join(" "))
 }
 
 // With so few letters and sounds, generated patterns often fit and compete.
@@ -42,6 +63,11 @@ fn Chunk.pattern(self) -> Pattern {
 
 // Tries every way to spell the word wholly from the patterns, and returns the fewest that one uses.
 // Each sound is one character here, and a pattern like a_e can only have b's before its e.
+//
+// `best_of_all` checks more about a split, but is only fast enough for six letters and three
+// sounds. This reaches twenty letters and ten sounds, so it catches slips that only show in a long
+// word. It also takes a pattern like a_e in one step, where that model waits for the e as the code
+// does.
 fn fewest_patterns(all: [Pattern], letters: Str, said: Str) -> Int? {
   if letters.is_empty() {
     return if said.is_empty() { 0 } else { none }
@@ -70,15 +96,13 @@ test "a split agrees with trying every way" (word: Chunks, others: Chunks, left_
   // The word is made from its chunks, so it can often be split, though not always as it was made.
   spelling = word.map(chunk => chunk.pattern().letters.replace("_", "b")).join("")
   pronunciation = word.flat_map(chunk => chunk.sounds).map(it => it.name).join(" ")
-  all = (word[if left_out { 1 } else { 0 }..] + others).map(chunk => chunk.pattern())
-  course =
-    course_with("b= " + all.map(it => "{it.letters}={it.sounds.replace(" ", ".")}").join(" "))
+  chunks = word[if left_out { 1 } else { 0 }..] + others
+  known = [samples.pattern("b=")] + chunks.map(chunk => chunk.pattern())
 
-  parts = align(course, spelling, pronunciation)
+  parts = align(course_of(known), spelling, pronunciation)
   expect parts.map(part => part.letters).join("") == spelling
   expect parts.flat_map(part => sounds.symbols(part.sounds)).join(" ") == pronunciation
 
-  known = all + [Pattern { letters: "b", sounds: "" }]
   fewest = fewest_patterns(known, spelling, pronunciation.replace(" ", ""))
   expect parts.all(part => known.has(part.pattern)) == (fewest is not none)
   if fewest is some(count) {
@@ -87,7 +111,7 @@ test "a split agrees with trying every way" (word: Chunks, others: Chunks, left_
 }
 
 // The model below lists every split of a word, including those that leave letters unexplained, and
-// picks one as NOTES.md says. `rank` settles ties, from the start of the word: lower is better.
+// picks one as README.md says. `rank` settles ties as NOTES.md does, and lower is better.
 type Kind = explained | silent_e | unexplained
 data Step { part: Part, kind: Kind, rank: List<Int> }
 
@@ -188,8 +212,7 @@ fn best_of_all(all: [Pattern], letters: Str, said: [Text]) -> List<Part> {
 }
 
 fn draw(edit rng: random.Rng, choices: Str, fewest: Int, most: Int) -> List<Text> {
-  items = choices.words().list()
-  List.filled_by(fewest + rng.below(most - fewest + 1), _ => copy items[rng.below(items.size)])
+  List.filled_by(fewest + rng.below(most - fewest + 1), _ => samples.one_of(edit rng, choices))
 }
 
 test "a split is the best of all, with unexplained letters and ties" (seed: u64) {
@@ -204,24 +227,6 @@ test "a split is the best of all, with unexplained letters and ties" (seed: u64)
     said = draw(edit rng, "p pq", 1, 3)
     expect align(course_of(all), spelling, said.join(" ")) == best_of_all(all, spelling, said)
   }
-}
-
-fn split_with(patterns: Str, spelling: Str, pronunciation: Str) -> Text {
-  course = course_with(patterns)
-  describe(course, align(course, spelling, pronunciation))
-}
-
-// The rows are settled by the preferences in NOTES.md, in their order.
-test split_with {
-  "x=K x=K.S", "ax", "AE K S"                   => "a=AE? x=K.S"
-  "s=S t=T r=R st=S.T", "str", "S T R"          => "st=S.T r=R"
-  "i=IH v=V ve=V er=ER r=ER", "iver", "IH V ER" => "i=IH v=V er=ER"
-  "a=EY a_e=EY s=S t=T te=T", "aste", "EY S T"  => "a=EY s=S te=T"
-  "s=S tr=T.R st=S.T r=R", "str", "S T R"       => "st=S.T r=R"
-  "a=EY te=T a_e=EY t=T", "ate", "EY T"         => "a=EY(a_e) t=T e=(a_e)"
-  "l= l=L", "ll", "L"                           => "l= l=L"
-  "l=L", "ll", "L"                              => "l=L l=?"
-  "n=N", "ano", "N N"                           => "a=? n=N o=N?"
 }
 
 // The model shares any mistake in the rule for ties. So this builds words as English does, from a
@@ -261,8 +266,4 @@ test "a word with an e is split as it was built, whatever rivals the course has"
 fn drawn_pattern(edit rng: random.Rng, choices: Str) -> (Text, Text) {
   pattern = samples.pattern(samples.one_of(edit rng, choices))
   (pattern.letters, pattern.sounds.replace(" ", "."))
-}
-
-fn course_of(all: [Pattern]) -> Course {
-  course_with(all.map(it => "{it.letters}={it.sounds.replace(" ", ".")}").join(" "))
 }

@@ -36,12 +36,13 @@ pub fn course_with(patterns: Str) -> Course {
 
 // Adds words that are written as patterns are. One that's given twice gets both pronunciations.
 pub fn add_words(edit course: Course, words: Str) {
-  for written in words.words() {
-    Pattern { letters, sounds } = pattern(written)
-    if not course.words.update(letters, word => word.pronunciations.push(sounds)) {
-      course.words.put(letters, Word { pronunciations: [sounds] })
-    }
-  }
+  for written in words.words() { add_word(edit course, pattern(written)) }
+}
+
+// A word that's already listed keeps up to three of its other pronunciations.
+fn add_word(edit course: Course, new: Pattern, may_have_suffix: Bool = true) {
+  others = course.words.read(new.letters, word => copy word.pronunciations.first_items(3)) else []
+  course.words.put(new.letters, Word { pronunciations: others + [new.sounds], may_have_suffix })
 }
 
 // Writes each part as its letters and sounds, followed by its pattern's letters if they differ, or
@@ -91,7 +92,7 @@ pub fn word_family(edit rng: random.Rng) -> Course {
       new = Pattern { letters: stem + suffix.letters[1..], sounds: "{base.sounds} {suffix.sounds}" }
     }
 
-    list_word(edit course, new, may_have_suffix: rng.below(10) > 0)
+    add_word(edit course, new, may_have_suffix: rng.below(10) > 0)
     listed.push(new)
   }
 
@@ -104,15 +105,9 @@ pub fn word_family(edit rng: random.Rng) -> Course {
     for (letters, sounds) in [("s", said), ("se", said), (ending, "{said} {suffix.sounds}")] {
       if rng.below(5) == 0 { continue }
       new = Pattern { letters: base.letters + letters, sounds }
-      list_word(edit course, new, may_have_suffix: rng.below(4) > 0)
+      add_word(edit course, new, may_have_suffix: rng.below(4) > 0)
     }
   }
 
   course
-}
-
-// A word that's already listed keeps up to three of its other pronunciations.
-fn list_word(edit course: Course, new: Pattern, may_have_suffix: Bool) {
-  others = course.words.read(new.letters, word => copy word.pronunciations.first_items(3)) else []
-  course.words.put(new.letters, Word { pronunciations: others + [new.sounds], may_have_suffix })
 }
