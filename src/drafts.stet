@@ -163,7 +163,7 @@ fn drops_heard_e(course: Course, built: Derivation, edit cache: HeardECache) -> 
   if built.rule != :drop_e { return false }
   cache.get_or_insert_by(
     (built.base, built.base_sounds),
-    () => split.split_by(course, built) is none,
+    () => split.split_by(course, copy built) is none,
   )
 }
 

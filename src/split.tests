@@ -1,8 +1,8 @@
 import random
 import ./course { RuleUse }
+import ./patterns { Pattern, SuffixRule }
 import ./samples { add_words, all_suffixes, course_with, describe, word_family }
 import ./sounds { Pronunciation }
-import ./patterns
 
 fn english() -> Course {
   var course = course_with("""
@@ -80,9 +80,9 @@ test "a word that only looks like another and -s is a base once a tutor says so"
 
 // The code takes a suffix off a word. This model works the other way: it adds every suffix to every
 // listed word by every rule, and sees which of them give the word.
-const all_rules: List<patterns.SuffixRule?> = [none, :double_consonant, :drop_e, :y_to_i]
+const all_rules: List<SuffixRule?> = [none, :double_consonant, :drop_e, :y_to_i]
 
-fn stem_of(base: Str, rule: patterns.SuffixRule?) -> Text? {
+fn stem_of(base: Str, rule: SuffixRule?) -> Text? {
   consonants = "bcdfghjklmnpqrstvwxyz"
   match (rule, base.bytes) {
     (none, _) => base
@@ -133,17 +133,12 @@ fn is_inside_team(course: Course, spelling: Str, cut: Size, said: Pronunciation)
 }
 
 // Returns none if that would drop an e that's heard.
-fn with_suffix(
-  base: [Part],
-  stem: Str,
-  suffix: patterns.Pattern,
-  rule: patterns.SuffixRule?,
-) -> List<Part>? {
+fn with_suffix(base: [Part], stem: Str, suffix: Pattern, rule: SuffixRule?) -> List<Part>? {
   (start, last) = (base[..base.size - 1], base[base.size - 1])
   changed = Part {
     ..last,
     letters: stem[start.sum(part => part.letters.size)..],
-    rules: last.rules + patterns.SuffixRule.all.filter(it => rule == it and it is not :drop_e),
+    rules: last.rules + SuffixRule.all.filter(it => rule == it and it is not :drop_e),
   }
 
   ending = Part {
@@ -171,7 +166,7 @@ test "taking suffixes off agrees with adding them" (seed: u64) {
 test "nothing follows -s in a split" (seed: u64) {
   var rng = random.new(seed)
   var course = word_family(edit rng)
-  for rule in patterns.SuffixRule.all {
+  for rule in SuffixRule.all {
     // As in English, adding -s changes no letters.
     suffixes = course.suffixes_for(rule).filter(suffix => suffix != "-s")
     course.suffix_rules.put(rule.name, RuleUse { suffixes })

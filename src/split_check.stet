@@ -1,5 +1,5 @@
 // Checks a split against its word. Choosing a split is only tested, so `split.split` runs this on
-// each one, and the proofs rely on nothing else about them.
+// each one, and the proofs rely on nothing else about a split.
 import ./align { Part }
 import ./patterns
 import ./sounds
