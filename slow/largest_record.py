@@ -7,15 +7,14 @@ import sys
 from pathlib import Path
 
 sys.path.append(str(Path(__file__).resolve().parent.parent / "test"))
-from client import HEAD, call, different_words, start
+from client import Server, call, different_words, log_in_as_head, sign_up
 
 LESSONS = 1_000
 SOUNDS = " ".join(["x" * 16] * 48)
 
-server = start(STET_MEMORY="4G")
-try:
-    tutor = call(None, "POST", "/login", HEAD)["token"]
-    ann = call(None, "POST", "/join", {"name": "ann", "password": "a long password"})
+with Server(STET_MEMORY="4G"):
+    tutor = log_in_as_head()
+    ann = sign_up("ann")
 
     # A request has room for only a third of a full copy's patterns.
     groups = different_words(200, 8)
@@ -34,5 +33,3 @@ try:
     record = call(ann["token"], "GET", "/students/me/lessons")["items"]
     assert [len(lesson["taught"]) for lesson in record] == [200] * LESSONS
     assert call(ann["token"], "POST", "/students/me/check", {"passage": " ".join(groups)})["share"]["percent"] == 100
-finally:
-    server.kill()

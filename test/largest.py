@@ -4,7 +4,7 @@ import json
 import time
 from concurrent.futures import ThreadPoolExecutor, wait
 
-from client import HEAD, LETTERS, PASSAGE_BYTES, call, different_words, rng, send, start
+from client import LETTERS, PASSAGE_BYTES, Server, call, different_words, log_in_as_head, rng, send, sign_up
 
 CALLS_PER_MEMBER = 16
 
@@ -49,8 +49,7 @@ def check_beside_a_flood(student, longest):
         assert status == 200 or (status, json.loads(text)["error"]) == (429, "busy"), (status, text)
         return status
 
-    logins = [{"name": f"stranger{n}", "password": "a long password"} for n in range(12)]
-    strangers = [call(None, "POST", "/join", login)["token"] for login in logins] * CALLS_PER_MEMBER
+    strangers = [sign_up(f"stranger{n}")["token"] for n in range(12)] * CALLS_PER_MEMBER
     with ThreadPoolExecutor(len(strangers)) as pool:
         replies = [pool.submit(flood, stranger) for stranger in strangers]
         while wait(replies, timeout=0.5).not_done:
@@ -58,19 +57,16 @@ def check_beside_a_flood(student, longest):
     assert [reply.result() for reply in replies].count(200) >= 4
 
 
-server = start()
-try:
-    tutor = call(None, "POST", "/login", HEAD)["token"]
-    ann = call(None, "POST", "/join", {"name": "ann", "password": "a long password"})
+with Server() as server:
+    tutor = log_in_as_head()
+    ann = sign_up("ann")
     long_words = different_words(PASSAGE_BYTES // 49, 48)
     words = different_words(250_000 - len(long_words), 4)
     fill_course(tutor, words, long_words)
     for number in range(499):
         call(tutor, "PUT", f"/students/{ann['id']}/lessons/l{number}")
 
-    server.kill()
-    server.wait()
-    server = start()
+    server.kill_and_restart()
 
     for path in ["/lessons", f"/students/{ann['id']}/lessons", "/words?limit=500", "/patterns?limit=500"]:
         assert len(call(tutor, "GET", path)["items"]) >= 499
@@ -114,12 +110,7 @@ try:
     with ThreadPoolExecutor(CALLS_PER_MEMBER) as pool:
         assert set(pool.map(check_as_tutor, range(CALLS_PER_MEMBER))) == {200}
 
-    server.kill()
-    server.wait()
-    server = start(STET_MEMORY="1G")
+    server.kill_and_restart(STET_MEMORY="1G")
     check_beside_a_flood(student, short)
 
-    server.terminate()
-    assert server.wait(30) == 0, "the server didn't stop cleanly"
-finally:
-    server.kill()
+    server.stop_cleanly()

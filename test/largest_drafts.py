@@ -2,7 +2,7 @@
 """Drafts the largest passages on the built server, with the longest sounds and the most ways to build a word."""
 import time
 
-from client import HEAD, LETTERS, PASSAGE_BYTES, call, different_words, start
+from client import LETTERS, PASSAGE_BYTES, Server, call, different_words, log_in_as_head
 
 
 def symbol(name):
@@ -33,9 +33,8 @@ def draft_counts(name, words):
     return {len(word["drafts"]) for word in unknown}
 
 
-server = start(STET_MEMORY="2G")
-try:
-    tutor = call(None, "POST", "/login", HEAD)["token"]
+with Server(STET_MEMORY="2G"):
+    tutor = log_in_as_head()
     suffixes = ["-" + "t" * size for size in range(1, 9)] + [f"-{digit}" for digit in "23456789"]
     patterns = [{"letters": suffix, "sounds": [symbol(n) for n in range(16)]} for suffix in suffixes]
     call(tutor, "POST", "/patterns", {"patterns": patterns})
@@ -73,5 +72,3 @@ try:
     assert len(ready) == 1_000
     call(tutor, "POST", "/words", {"words": ready})
     assert len(draft("the rest", passage)["unknown"]) == len(bases) - 1_000
-finally:
-    server.kill()

@@ -1,6 +1,6 @@
 #!/usr/bin/env python3
 """Renames the largest lesson for a large class on the built server, and kills and restarts it."""
-from client import HEAD, call, different_words, start
+from client import Server, call, different_words, log_in_as_head, sign_up
 
 STUDENTS = 300
 
@@ -13,24 +13,19 @@ def add_largest_lesson(tutor, lesson):
     return call(tutor, "PUT", f"/lessons/{lesson}", {"title": "A lesson", "position": 1, "teaches": teaches})
 
 
-server = start()
-try:
-    tutor = call(None, "POST", "/login", HEAD)["token"]
+with Server() as server:
+    tutor = log_in_as_head()
     old_id, new_id = "a" * 64, "b" * 64
     lesson = add_largest_lesson(tutor, old_id)
     recorded = {}
     for number in range(STUDENTS):
-        student = call(None, "POST", "/join", {"name": f"student{number}", "password": "a long password"})["id"]
+        student = sign_up(f"student{number}")["id"]
         recorded[student] = call(tutor, "PUT", f"/students/{student}/lessons/{old_id}")
 
     assert call(tutor, "POST", f"/lessons/{old_id}/rename", {"id": new_id}) == lesson | {"id": new_id}
 
-    server.kill()
-    server.wait()
-    server = start()
+    server.kill_and_restart()
 
     assert call(tutor, "GET", "/lessons")["items"] == [lesson | {"id": new_id}]
     for student, taught in recorded.items():
         assert call(tutor, "GET", f"/students/{student}/lessons")["items"] == [taught | {"id": new_id}]
-finally:
-    server.kill()
