@@ -29,71 +29,63 @@
 
 ## Other rules
 
-- "Hopping" is unknown until it's listed, even if "hop" is. Teaching "come" whole doesn't make "coming"
-  readable.
-- The next lesson is whichever single lesson unlocks the most words, and the sequence settles a tie. A
-  repeated word counts each time, both there and in the share.
-- A word has the same split for every student. Its suffixes come off first. The rest gets the split
-  with the fewest unexplained letters and sounds, then the fewest patterns, then the fewest consonants
-  spanned by patterns that end in e. So once the course has `st`, "stop" needs it, and s and t aren't
-  enough. Any tie that's left is settled from the start of the word: the longer pattern first, `a_e`
-  before `a`, then the sounds in the tutor's order, and last an unexplained letter, with as few sounds
+These are the ones that neither SPEC.md nor README.md gives.
+
+### Words in a passage
+
+- Words are runs of letters and numbers, with apostrophes or breaks between them. Other hyphens part
+  words, and soft hyphens don't. Symbols such as &, $ and % aren't words, so a passage that has them can be
+  100% readable. Numbers such as 2, ½ and Ⅳ, and words with a ligature such as "ﬁ" or a footnote's ², are
+  unknown unless they're listed.
+- Case, curly apostrophes and the way an accent is encoded don't matter in a spelling, and ‘, ‛, ´, ′, ＇ and a
+  backtick count as apostrophes between two letters. Case is changed a letter at a time, so "STRASSE" isn't
+  "straße", nor "ΟΔΟΣ" "οδος". A letter whose accents don't combine with it into one character can't be
+  listed, which rules out most Hindi words.
+- A break is one hyphen (-, U+2010 or a soft hyphen), any spaces and tabs, one line ending (LF, CR LF or
+  CR), and any spaces and tabs. It comes straight after a letter or number, with its accents and any soft
+  hyphen or other invisible character that belongs to it, and straight before another, so never beside an
+  apostrophe. It's no part of a spelling, even an unknown word's, and doesn't count toward the 48 letters.
+  The course's routes refuse a spelling that has one.
+
+### Splits
+
+- A tie that README.md's preferences leave is settled from the start of the word: the longer pattern first,
+  `a_e` before `a`, then the sounds in the tutor's order, and last an unexplained letter, with as few sounds
   as it can have.
-- Letters that no pattern explains are marked as needing teaching, with the sounds left over for them.
-- A suffix comes off only if the rest is a listed word, and its sounds followed by the suffix's are
-  this word's. So "hopefully" needs `-ly` to be able to say just "IY". A tutor sets
-  `may_have_suffix` to false for a word like "corner".
-- A word whose letters and sounds are a listed word's plus -s is never the base for a suffix, in a split or
-  a draft, unless its `may_have_suffix` is false. So "teasing" isn't built from "teas". That's asked of each
-  pronunciation, with the sounds that the course gives -s.
 - A suffix that needs no rule never cuts an ee, so "weed" isn't built from "we". Nor does it cut ae,
   ie, oe, ue or ye if the word up to that e is listed with the same sounds, so "pies" isn't from "pi".
 - If a word could be built in several ways, one that needs no rule comes first, then doubling, drop e
   and y to i, and then the longer suffix. An e is dropped only after a consonant or a u. If that e
   has a sound of its own, the word is split as if it had no suffix.
+
+### Reports
+
+- Teaching "come" whole doesn't make "coming" readable.
 - A suffix and a suffix rule are taught separately, and "hopping" needs both. The rule is marked on
   the letters that it changed, or on the suffix if it dropped an e.
 - A word with several pronunciations needs them all, unless it's taught whole. It's marked by the first
   that the student can't read yet.
-- Words are runs of letters and numbers, with apostrophes or breaks between them. Other hyphens part
-  words, and soft hyphens don't. Case, curly apostrophes and the way an accent is encoded don't matter.
-  Numbers such as 2, ½ and Ⅳ, and words with a ligature such as "ﬁ" or a footnote's ², are unknown
-  unless they're listed.
-- A break is one hyphen (-, U+2010 or a soft hyphen), any spaces and tabs, one line ending (LF, CR LF or
-  CR), and any spaces and tabs. It comes straight after a letter or number with its accents, and straight
-  before another, so never beside an apostrophe. Its two sides are always one word.
-- A break may follow a soft hyphen, or another invisible character that belongs to the letter before it.
-- A break is no part of a spelling, even an unknown word's, and doesn't count toward the 48 letters. In
-  the pieces it stays with the letter before it. The course's routes refuse a spelling that has one.
-- Symbols such as &, $ and % aren't words, so a passage that has them can be 100% readable.
-- ‘, ‛, ´, ′, ＇ and a backtick count as apostrophes between two letters.
-- Case is changed a letter at a time, so "STRASSE" isn't "straße", nor "ΟΔΟΣ" "οδος". A letter whose
-  accents don't combine with it into one character can't be listed, which rules out most Hindi words.
-- Sounds are compared exactly, so "AH0" isn't "AH".
-- A student's record keeps each lesson as it was when it was recorded, even if it's later edited or
-  deleted. Recording it again puts what's new after what that copy has. A rename changes only the copy's
-  id, and goes by id alone, so it also moves a copy of an earlier, deleted lesson that had the same id.
+- A repeated word counts each time, in the share and in choosing the next lesson.
 - The next lesson is suggested even if recording it would get 409, because the copy or the record is full.
-- A lesson can't be renamed to an id that's in the course or in any student's record, unless it's its own.
-- A lesson can teach only words and patterns that are in the course, and those can't be removed
-  while it does. Lessons at the same position go by id.
-- A suffix's setting says which of its sounds it takes after a base's last sound. The suffix and those
-  sounds have to be in the course, and can't be removed while the setting uses them. A setting needs both
-  `after` and `otherwise`.
+
+### Drafts
+
 - A draft is a pronunciation with which an unknown word would be split as a listed base and one suffix.
   That base may have suffixes of its own. A spelling that can't be listed has no drafts, and no draft has
   more than 48 sounds.
 - A draft is left out if its suffix's setting gives another sound, or if it uses no rule though its base
   should have doubled. Both are asked of the split that the word would really get, so those sounds aren't
   then drafted from a second base. Only the letters a to z count as consonants.
+- A suffix's setting needs both `after` and `otherwise`. The suffix and the sounds that it's given have to be
+  in the course, and can't be removed while the setting uses them.
 - `ready` stops at the last word that fits in the 1 MB that `POST /words` takes, so it can be sent unchanged.
 - Words have drafts even when the word list is full. Listing them gets 409 until a tutor makes room.
+
+### Accounts and limits
+
+- A new member can take any free name. Only they can delete their account, which deletes its record. Even
+  the last head tutor may leave.
 - A batch of words or patterns is saved whole or not at all, and can't name the same one twice.
-- One server has one course. Its tutors share it, and see every student.
-- Anyone may join, under any free name. Passwords aren't changed or reset.
-- Only a member can delete their account, which deletes its record. Even the last head tutor may leave.
-- A head tutor can dismiss an earlier one, or appoint them, which leaves them an ordinary tutor. Nobody can do
-  either to themselves, or to a later head tutor who still has the role.
 - The limits are 100,000 bytes in a passage; 250,000 words, 5,000 to a batch, each of up to 48
   letters and 4 pronunciations of 48 sounds; 5,000 groups of up to 8 letters, each with 16
   alternatives; 100 keys in a setting's `after`; 500 lessons of 200 items; and 1,000 lessons in a record,
